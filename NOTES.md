@@ -1,0 +1,16 @@
+# Notes
+
+## Open questions about the spec
+- **How does a hut get ashore, if no disc may hold shore?** Here the shore has winches, each with a hook two cells out on the lake. When the keeper steps onto a winch, it hauls in whatever is on its hook. Hauling is never part of a turn, so four quarter turns always restore a disc.
+- **When do cuts refreeze, and when is the thaw?** Cuts refreeze when the stake is planted again. If the old disc was turned, that takes a night. Each lake thaws after a set number of days.
+- **How does thin ice differ from a hole?** It bears her once, and becomes a hole when she steps off.
+- **What are boats for?** They have to come ashore like huts. Each floats in its own hole, and she can walk across it.
+
+## Rules that must always hold
+1. A disc turns only when its whole rim is cut and it contains no rock or shore.
+2. A turn carries everything on the disc a quarter of the way round, and moves nothing else. Four quarter turns restore every cell.
+3. Turning never creates or destroys ice, holes, huts or boats.
+4. Nothing can be pushed or lost: a hut or a boat moves only on a disc or by a winch, and a lake is won only when all of them are ashore.
+5. The keeper never stands in open water, on a rock or inside a hut.
+6. Every lake can be won before its thaw.
+7. Any mistake can be undone.

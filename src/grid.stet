@@ -1,0 +1,98 @@
+// Places on the map, and the discs that can be drawn on it. Row 0 is at the top.
+
+// The map is as large as an 80 by 24 terminal can show.
+pub const width = 20
+pub const height = 10
+pub const area = width * height
+
+pub type Column = Int where 0 <= it < width
+pub type Row = Int where 0 <= it < height
+pub data Spot { x: Column, y: Row }
+
+pub table Direction | dx: Int | dy: Int {
+  north             | 0       | -1
+  east              | 1       | 0
+  south             | 0       | 1
+  west              | -1      | 0
+}
+
+pub type Spin = clockwise | counterclockwise
+
+// Every spot, in reading order.
+pub const spots: List<Spot> = List.filled_by(area, index => Spot.from_index(index))
+
+pub fn Spot.from_index(index: Int) -> Spot {
+  require 0 <= index < area
+
+  Spot { x: index % width, y: index / width }
+}
+
+pub fn Spot.index(self) -> Int { @y * width + @x }
+
+// The next spot in this direction, or none at the edge of the map.
+pub fn Spot.step(self, direction: Direction) -> Spot? {
+  Spot { x: try Column.of(@x + direction.dx), y: try Row.of(@y + direction.dy) }
+}
+
+pub fn Spin.opposite(self) -> Spin {
+  if self is :clockwise { :counterclockwise } else { :clockwise }
+}
+
+// The length of the keeper's rope, in cells.
+pub type Radius = Int where 1 <= it <= 3
+
+pub data Disc { center: Spot, radius: Radius }
+
+// How many cells from the center a spot is, to the nearest whole cell, or 4 if it's beyond the
+// longest rope. It takes the distances along the two axes, the longer one first.
+table ring_of(longer: Int, shorter: Int) -> Int {
+  0 | _     => 0
+  1 | _     => 1
+  2 | 0..=1 => 2
+  2 | _     => 3
+  3 | 0..=1 => 3
+  _ | _     => 4
+}
+
+fn Disc.ring(self, spot: Spot) -> Int {
+  (across, down) = ((spot.x - @center.x).abs(), (spot.y - @center.y).abs())
+  ring_of(max(across, down), min(across, down))
+}
+
+// The square of the distance between two spots.
+spec fn squared_distance(a: Spot, b: Spot) -> Int {
+  (a.x - b.x) * (a.x - b.x) + (a.y - b.y) * (a.y - b.y)
+}
+
+pub fn Disc.contains(self, spot: Spot) -> Bool {
+  // A disc is round: it holds the spots within its radius and a half.
+  claim result == (4 * squared_distance(spot, @center) < (2 * @radius + 1) * (2 * @radius + 1))
+
+  @ring(spot) <= @radius
+}
+
+// The rim is the disc's outermost ring of cells, which the keeper walks with her saw.
+pub fn Disc.has_on_rim(self, spot: Spot) -> Bool {
+  claim result
+    == (@contains(spot)
+      and 4 * squared_distance(spot, @center) > (2 * @radius - 1) * (2 * @radius - 1))
+
+  @ring(spot) == @radius
+}
+
+pub fn Disc.is_on_map(self) -> Bool {
+  @radius <= @center.x < width - @radius and @radius <= @center.y < height - @radius
+}
+
+// Where whatever is at `spot` ends up after a quarter turn.
+pub fn Disc.carry(self, spot: Spot, spin: Spin) -> Spot {
+  require @is_on_map()
+
+  if not @contains(spot) { return spot }
+
+  (dx, dy) = (spot.x - @center.x, spot.y - @center.y)
+  match spin {
+    :clockwise => Spot { x: @center.x - dy, y: @center.y + dx }
+    :counterclockwise => Spot { x: @center.x + dy, y: @center.y - dx }
+  }
+}

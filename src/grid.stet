@@ -21,6 +21,9 @@ pub type Spin = clockwise | counterclockwise
 // Every spot, in reading order.
 pub const spots: List<Spot> = List.filled_by(area, index => Spot.from_index(index))
 
+// The spot at this column and row, or none if that's off the map.
+pub fn Spot.of(x: Int, y: Int) -> Spot? { Spot { x: try Column.of(x), y: try Row.of(y) } }
+
 pub fn Spot.from_index(index: Int) -> Spot {
   require 0 <= index < area
 
@@ -29,9 +32,13 @@ pub fn Spot.from_index(index: Int) -> Spot {
 
 pub fn Spot.index(self) -> Int { @y * width + @x }
 
+pub proof fn spots_are_listed() {
+  claim every spot: Spot { spots[spot.index()] == spot and spots.has(spot) }
+}
+
 // The next spot in this direction, or none at the edge of the map.
 pub fn Spot.step(self, direction: Direction) -> Spot? {
-  Spot { x: try Column.of(@x + direction.dx), y: try Row.of(@y + direction.dy) }
+  Spot.of(@x + direction.dx, @y + direction.dy)
 }
 
 pub fn Spin.opposite(self) -> Spin {
@@ -94,5 +101,11 @@ pub fn Disc.carry(self, spot: Spot, spin: Spin) -> Spot {
   match spin {
     :clockwise => Spot { x: @center.x - dy, y: @center.y + dx }
     :counterclockwise => Spot { x: @center.x + dy, y: @center.y - dx }
+  }
+}
+
+pub proof fn carry_is_undone(disc: Disc, spin: Spin) {
+  claim if disc.is_on_map() {
+    every spot: Spot { disc.carry(disc.carry(spot, spin.opposite()), spin) == spot }
   }
 }

@@ -1,0 +1,164 @@
+// What's on the map, and what turning a disc does to it.
+import ./grid { Disc, Spin, Spot }
+
+pub table Cell | symbol: Char | is_land: Bool | bears_keeper: Bool | is_cut_through: Bool {
+  shore        | ','          | true          | true               | false
+  winch        | 'W'          | true          | true               | false
+  forest       | '#'          | true          | false              | false
+  rock         | 'R'          | true          | false              | false
+  ice          | '.'          | false         | true               | false
+  sawn         | 'o'          | false         | true               | true  // ice with a fresh cut
+  thin         | '='          | false         | true               | false
+  cracked      | 'x'          | false         | true               | true  // thin ice underfoot
+  hole         | '~'          | false         | false              | true
+  boat         | 'B'          | false         | true               | true  // afloat in its own hole
+  hut          | 'H'          | false         | false              | false  // on firm ice
+}
+
+pub fn Cell.is_load(self) -> Bool { self is :hut | :boat }
+
+// The cells are in reading order.
+pub type Lake { pub readonly cells: List<Cell> } where cells.size == grid.area
+
+// Why a disc won't turn.
+pub type Snag = aground | uncut
+
+pub data BadDrawing {}
+
+// Reads a map that's drawn with the cells' symbols. Whatever the drawing doesn't reach is forest.
+pub fn Lake.parse(drawing: Str) -> Lake {
+  var lake = Lake { cells: List.filled(grid.area, Cell.forest) }
+  for y, line in drawing.lines() {
+    for x, symbol in line.char_list() {
+      cell = Cell.all.first_where(cell => cell.symbol == symbol) else fail BadDrawing {}
+      lake.set(Spot.of(x, y) else fail BadDrawing {}, cell)
+    }
+  }
+
+  lake
+}
+
+pub fn Lake.at(self, spot: Spot) -> Cell { @cells[spot.index()] }
+
+pub fn Lake.set(edit self, spot: Spot, cell: Cell) { @cells[spot.index()] = cell }
+
+// Whether the disc holds any rock or shore, or reaches off the map.
+pub fn Lake.grounds(self, disc: Disc) -> Bool {
+  not disc.is_on_map() or grid.spots.any(spot => disc.contains(spot) and @at(spot).is_land)
+}
+
+// Whether this is a part of the rim that still holds the disc to the lake.
+pub fn Lake.is_uncut(self, disc: Disc, spot: Spot) -> Bool {
+  disc.has_on_rim(spot) and not @at(spot).is_cut_through
+}
+
+pub fn Lake.snag(self, disc: Disc) -> Snag? {
+  claim (result is none) == is_free(self, disc)
+
+  proof grid.spots_are_listed()
+  if @grounds(disc) { return :aground }
+  if grid.spots.any(spot => @is_uncut(disc, spot)) { return :uncut }
+  none
+}
+
+// The spec's words for a disc that may turn.
+pub spec fn is_free(lake: Lake, disc: Disc) -> Bool {
+  disc.is_on_map() and every spot: Spot {
+    (if disc.contains(spot) { lake.at(spot) is not :rock | :shore | :winch | :forest })
+      and (if disc.has_on_rim(spot) { lake.at(spot) is :sawn | :cracked | :hole | :boat })
+  }
+}
+
+// Whether the spot is in the disc's south-east quadrant, which has one of each four spots that
+// take each other's places.
+fn leads(disc: Disc, spot: Spot) -> Bool {
+  disc.contains(spot) and spot.x > disc.center.x and spot.y >= disc.center.y
+}
+
+// The spot in that quadrant that turns would bring this one to, if it moves at all.
+spec fn leader(disc: Disc, spot: Spot) -> Spot {
+  if not disc.is_on_map() or not disc.contains(spot) { return spot }
+
+  (dx, dy) = (spot.x - disc.center.x, spot.y - disc.center.y)
+  if dx > 0 and dy >= 0 { return spot }
+  if dx >= 0 and dy < 0 { return disc.carry(spot, :clockwise) }
+  if dx <= 0 and dy > 0 { return disc.carry(spot, :counterclockwise) }
+  Spot { x: disc.center.x - dx, y: disc.center.y - dy }
+}
+
+// Gives the disc a quarter turn, or fails with the Snag that holds it.
+pub fn Lake.turn(edit self, disc: Disc, spin: Spin) {
+  claim succeeds == is_free(old self, disc)
+  claim if fails { self == old self }
+
+  // Everything on the disc is carried round, and everything else stays.
+  claim if succeeds {
+    every spot: Spot { @at(disc.carry(spot, spin)) == (old self).at(spot) }
+  }
+
+  claim if succeeds {
+    every spot: Spot {
+      @at(spot) == (old self).at(disc.carry(spot, spin.opposite()))
+    }
+  } by {
+    grid.carry_is_undone(disc, spin)
+  }
+
+  claim if succeeds { is_free(self, disc) }
+
+  // Nothing is created or destroyed.
+  claim is_permutation(@cells, old @cells)
+
+  if @snag(disc) is some(snag) { fail snag }
+
+  // Each cell of one quadrant changes places with its partners in the other three.
+  for index in 0..grid.area {
+    invariant every spot: Spot {
+      if leader(disc, spot).index() < index {
+        @at(disc.carry(spot, spin)) == (old self).at(spot)
+      } else {
+        @at(spot) == (old self).at(spot)
+      }
+    }
+
+    first = Spot.from_index(index)
+    if leads(disc, first) {
+      second = disc.carry(first, spin)
+      third = disc.carry(second, spin)
+      fourth = disc.carry(third, spin)
+      @cells.swap(first.index(), second.index())
+      @cells.swap(first.index(), third.index())
+      @cells.swap(first.index(), fourth.index())
+    }
+  }
+}
+
+pub proof fn equal_by_spots(a: Lake, b: Lake) {
+  require every spot: Spot { a.at(spot) == b.at(spot) }
+  claim a == b
+
+  prove every index in 0..grid.area { a.cells[index] == b.cells[index] } by {
+    equal_at(a, b, Spot.from_index(index))
+  }
+}
+
+proof fn equal_at(a: Lake, b: Lake, spot: Spot) {
+  require every other: Spot { a.at(other) == b.at(other) }
+  claim a.cells[spot.index()] == b.cells[spot.index()]
+
+  prove a.at(spot) == b.at(spot)
+}
+
+// A disc that turns once can turn four times, and that restores every cell.
+pub fn four_turns_restore(lake: Lake, disc: Disc, spin: Spin) -> Bool {
+  claim succeeds and result
+
+  var turned = lake
+  turned.turn(disc, spin) catch _ { return turned == lake }
+  turned.turn(disc, spin)
+  turned.turn(disc, spin)
+  turned.turn(disc, spin)
+  prove every spot: Spot { turned.at(spot) == lake.at(spot) }
+  proof equal_by_spots(turned, lake)
+  turned == lake
+}

@@ -42,6 +42,16 @@ pub fn Lake.at(self, spot: Spot) -> Cell { @cells[spot.index()] }
 
 pub fn Lake.set(edit self, spot: Spot, cell: Cell) { @cells[spot.index()] = cell }
 
+pub fn Lake.refreeze(edit self) {
+  claim every spot: Spot {
+    @at(spot) == if (old self).at(spot) is :sawn { :ice } else { (old self).at(spot) }
+  }
+
+  for edit cell in @cells {
+    if cell is :sawn { cell = :ice }
+  }
+}
+
 // Whether the disc holds any rock or shore, or reaches off the map.
 pub fn Lake.grounds(self, disc: Disc) -> Bool {
   not disc.is_on_map() or grid.spots.any(spot => disc.contains(spot) and @at(spot).is_land)

@@ -13,26 +13,77 @@ pub table Refusal | message: Str {
   aground         | "There's rock or shore in this circle, so it can never turn."
   uncut           | "The disc won't turn until its whole rim is cut."
   off_disc        | "Step onto the disc to turn it."
+  over            | "The work on this lake is over."
 }
+
+pub type Status = working | won | thawed
+
+// How many of one kind of load the lake started with, and how many of those have been hauled in.
+pub data Tally { total: Int, ashore: Int = 0 }
 
 pub type Game {
   pub readonly lake: Lake,
   pub readonly keeper: Spot,
   // The circle around the stake, once that's planted.
   pub readonly circle: Disc? = none,
+  // Once a disc has turned, the next circle has to wait for the night's frost.
+  pub readonly has_turned_today: Bool = false,
+  pub readonly day: Int = 1,
+  pub readonly last_day: Int,
+  pub readonly huts: Tally,
+  pub readonly boats: Tally,
 }
   // She never stands in open water, on a rock or inside a hut.
   claim @lake.at(@keeper) is not :hole | :rock | :hut | :forest
+  // Every hut and boat is either on the lake or ashore.
+  claim @lake.count(:hut) + @huts.ashore == @huts.total
+  claim @lake.count(:boat) + @boats.ashore == @boats.total
 
-pub fn Game.new(take lake: Lake, keeper: Spot) -> Game {
+pub fn Game.new(take lake: Lake, keeper: Spot, last_day: Int) -> Game {
   require lake.at(keeper).bears_keeper
 
-  Game { lake, keeper }
+  (huts, boats) = (Tally { total: lake.count(:hut) }, Tally { total: lake.count(:boat) })
+  Game { lake, keeper, last_day, huts, boats }
+}
+
+pub fn Game.status(self) -> Status {
+  claim (result is :won)
+    == (@day <= @last_day and not @lake.cells.has(:hut) and not @lake.cells.has(:boat))
+
+  if @day > @last_day { return :thawed }
+  if @huts.ashore == @huts.total and @boats.ashore == @boats.total { :won } else { :working }
 }
 
 // Makes the move, or fails with a Refusal.
 pub fn Game.play(edit self, move: Move) {
   claim if fails { self == old self }
+  claim @huts.total == old @huts.total and @boats.total == old @boats.total
+
+  // Nothing can be pushed. Unless a disc turns, a load stays where it is, or goes up a winch.
+  claim if move is not :turn(_) {
+    every spot: Spot {
+      if (old @lake).at(spot).is_load() and (old @lake).hook_of(@keeper) != spot {
+        @lake.at(spot) == (old @lake).at(spot)
+      }
+    }
+  }
+
+  // She turns a disc exactly when it's free and she's on it, and it takes her along.
+  claim if move is :turn(_) and (old self).status() is :working {
+    succeeds
+      == (old @circle is some(disc)
+        and lake.is_free(old @lake, disc)
+        and disc.contains(old @keeper))
+  }
+
+  claim if succeeds and move is :turn(spin) and @circle is some(disc) {
+    @keeper == disc.carry(old @keeper, spin)
+      and every spot: Spot { @lake.at(disc.carry(spot, spin)) == (old @lake).at(spot) }
+  }
+
+  claim if move is :turn(_) { is_permutation(@lake.cells, old @lake.cells) }
+
+  if @status() is not :working { fail Refusal.over }
 
   match move {
     :walk(direction) => @walk(direction)
@@ -53,12 +104,31 @@ fn Game.walk(edit self, direction: Direction) {
   if cell is :thin { @lake.set(next, :cracked) }
   if cell is :ice and @circle is some(circle) and circle.has_on_rim(next) { @lake.set(next, :sawn) }
   @keeper = next
+  @work_winch()
+}
+
+// If she's at a winch, it hauls in whatever is on its hook.
+fn Game.work_winch(edit self) {
+  hook = @lake.hook_of(@keeper) else return
+  match @lake.at(hook) {
+    :hut => {
+      @lake.set(hook, :ice)
+      @huts.ashore += 1
+    }
+    :boat => {
+      @lake.set(hook, :hole)
+      @boats.ashore += 1
+    }
+    else => {}
+  }
 }
 
 // Moves the stake to where she stands, and lets the old cuts refreeze.
 fn Game.plant(edit self, radius: Radius) {
   if @lake.at(@keeper) is not :ice | :sawn { fail Refusal.soft_ground }
 
+  if @has_turned_today { @day += 1 }
+  @has_turned_today = false
   @lake.refreeze()
   @circle = Disc { center: @keeper, radius }
 }
@@ -73,4 +143,5 @@ fn Game.turn(edit self, spin: Spin) {
   }
 
   @keeper = circle.carry(@keeper, spin)
+  @has_turned_today = true
 }

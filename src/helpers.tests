@@ -2,8 +2,15 @@ import ./game { Game, Move }
 import ./grid { Spot }
 import ./lake { Lake }
 
+// A hut stands in the far corner, so that a lake with no loads of its own isn't won already.
+pub fn lake_of(drawing: Str) -> Lake {
+  var lake = Lake.parse(drawing)
+  lake.set(Spot { x: 19, y: 9 }, :hut)
+  lake
+}
+
 pub fn game_on(drawing: Str, x: Int, y: Int) -> Game {
-  Game.new(Lake.parse(drawing), Spot { x, y })
+  Game.new(lake_of(drawing), Spot { x, y }, last_day: 2)
 }
 
 // Plays moves that are written as the arrows ^ > v <, a rope's length, or x and z for turns.

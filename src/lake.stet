@@ -1,5 +1,5 @@
 // What's on the map, and what turning a disc does to it.
-import ./grid { Disc, Spin, Spot }
+import ./grid { Direction, Disc, Spin, Spot }
 
 pub table Cell | symbol: Char | is_land: Bool | bears_keeper: Bool | is_cut_through: Bool {
   shore        | ','          | true          | true               | false
@@ -42,7 +42,23 @@ pub fn Lake.at(self, spot: Spot) -> Cell { @cells[spot.index()] }
 
 pub fn Lake.set(edit self, spot: Spot, cell: Cell) { @cells[spot.index()] = cell }
 
+pub fn Lake.count(self, cell: Cell) -> Int { @cells.count(other => other == cell) }
+
+// Where the hook of a winch at this spot lies: two cells out, on the side that faces the lake.
+pub fn Lake.hook_of(self, winch: Spot) -> Spot? {
+  if @at(winch) is not :winch { return none }
+
+  for direction in Direction.all {
+    if winch.step(direction) is some(near) and near.step(direction) is some(far) {
+      if not @at(near).is_land and not @at(far).is_land { return far }
+    }
+  }
+
+  none
+}
+
 pub fn Lake.refreeze(edit self) {
+  claim @count(:hut) == (old self).count(:hut) and @count(:boat) == (old self).count(:boat)
   claim every spot: Spot {
     @at(spot) == if (old self).at(spot) is :sawn { :ice } else { (old self).at(spot) }
   }

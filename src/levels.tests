@@ -1,0 +1,18 @@
+import ./grid
+import ./helpers { play }
+
+test "every lake can be won in its par, before the thaw" {
+  level = all[each(0..all.size)]
+  var game = level.new_game()
+  expect game.status() is :working
+  play(edit game, level.solution)
+  expect game.status() is :won and game.day == level.par()
+}
+
+test "every winch has a hook, and she starts on shore" {
+  game = all[each(0..all.size)].new_game()
+  expect game.lake.at(game.keeper) is :shore
+  for spot in grid.spots {
+    expect (game.lake.hook_of(spot) is not none) == (game.lake.at(spot) is :winch)
+  }
+}

@@ -1,0 +1,172 @@
+// Draws a game. Everything has its own characters, so it can be played without color too.
+import math { tau }
+import extra/tui { Color }
+import ./canvas { Canvas, Point, Sprite, Tile }
+import ./game { Game }
+import ./grid { Disc, Spot }
+import ./lake { Cell }
+
+// A cell's background, and the eight characters of its texture.
+data Ground { paper: Color, ink: Color = :black, texture: Str = "        " }
+
+pub const forest_color: Color = :rgb(18, 44, 40)
+
+const forest = Ground { paper: forest_color, ink: :rgb(44, 96, 74), texture: " ▟▙ ▝▜▛▘" }
+const shore = Ground { paper: :rgb(112, 106, 88), ink: :rgb(160, 154, 128), texture: " ,    \" " }
+const water = Ground { paper: :rgb(20, 62, 120), ink: :rgb(84, 140, 204), texture: "~~    ~~" }
+
+const thin_ice = Ground {
+  paper: :rgb(122, 170, 206),
+  ink: :rgb(226, 242, 255),
+  texture: "\\/ / /\\ ",
+}
+
+const cracked_ice = Ground { ..thin_ice, paper: :rgb(78, 126, 178) }
+const boat_hole = Ground { paper: water.paper }
+
+// Ice is faintly checkered, which helps in counting cells. No turn changes a load's color.
+const light_ice: Color = :rgb(228, 239, 247)
+const dark_ice: Color = :rgb(216, 230, 241)
+const disc_color: Color = :rgb(250, 253, 255)
+const uncut_color: Color = :rgb(252, 228, 170)
+const snag_color: Color = :rgb(240, 138, 126)
+const cut_color: Color = :rgb(8, 40, 96)
+const rope_color: Color = :rgb(176, 118, 44)
+const hook_color: Color = :rgb(0, 138, 84)
+
+const hut = Sprite {
+  top: "▟██▙",
+  top_ink: :rgb(70, 44, 38),
+  bottom: "▐▛▜▌",
+  bottom_ink: :rgb(200, 48, 40),
+}
+
+const boat = Sprite {
+  top: " ▐▙ ",
+  top_ink: :rgb(250, 250, 240),
+  bottom: "▜██▛",
+  bottom_ink: :rgb(222, 140, 54),
+}
+
+const rock = Sprite {
+  top: " ▄▖ ",
+  top_ink: :rgb(126, 128, 136),
+  bottom: "▟██▙",
+  bottom_ink: :rgb(88, 90, 100),
+}
+
+const winch = Sprite {
+  top: "╔()╗",
+  top_ink: :rgb(120, 255, 180),
+  bottom: "╩══╩",
+  bottom_ink: :rgb(120, 255, 180),
+}
+
+const hook = Sprite { top: "┏  ┓", top_ink: hook_color, bottom: "┗  ┛", bottom_ink: hook_color }
+
+const stake = Sprite {
+  top: "  ┏╸",
+  top_ink: :rgb(226, 70, 30),
+  bottom: "  ╹ ",
+  bottom_ink: :rgb(110, 70, 30),
+}
+
+const keeper = Sprite {
+  top: " () ",
+  top_ink: :rgb(40, 16, 60),
+  bottom: "/▛▜\\",
+  bottom_ink: :rgb(170, 30, 190),
+}
+
+table sprite_of(cell: Cell) -> Sprite? {
+  :hut   => hut
+  :boat  => boat
+  :rock  => rock
+  :winch => winch
+  _      => none
+}
+
+pub fn draw(game: Game) -> Canvas {
+  var picture = Canvas.new((column, row) => ground_tile(game, column, row))
+  if game.circle is some(circle) { draw_circle(edit picture, game, circle) }
+
+  for spot in grid.spots {
+    if game.lake.hook_of(spot) is some(end) {
+      picture.line(Point.of(end).toward(Point.of(spot), 0.25), Point.of(spot), hook_color)
+      picture.stamp(Point.of(end), hook)
+    }
+  }
+
+  for spot in grid.spots {
+    if sprite_of(game.lake.at(spot)) is some(sprite) { picture.stamp(Point.of(spot), sprite) }
+  }
+
+  picture.stamp(Point.of(game.keeper), keeper)
+  picture
+}
+
+fn ground_tile(game: Game, column: Int, row: Int) -> Tile {
+  spot = Point.of_character(column, row).spot() else panic("the canvas is the size of the map")
+  ground = ground_at(game, spot)
+  place = row % canvas.cell_rows * canvas.cell_columns + column % canvas.cell_columns
+  glyph = ground.texture.chars.get(place) else panic("a texture fills its cell")
+  Tile { glyph, ink: ground.ink, paper: ground.paper }
+}
+
+fn ground_at(game: Game, spot: Spot) -> Ground {
+  cell = game.lake.at(spot)
+  if game.status() is :thawed and cell is :ice | :thin { return water }
+
+  plain = match cell {
+    :forest => forest
+    :shore => shore
+    :winch => Ground { paper: shore.paper }
+    :hole => water
+    :boat => boat_hole
+    :thin => thin_ice
+    :cracked => cracked_ice
+    :ice | :sawn | :hut | :rock => Ground {
+      paper: if (spot.x + spot.y) % 2 == 0 { light_ice } else { dark_ice },
+    }
+  }
+
+  Ground { ..plain, paper: circle_tint(game, spot) else plain.paper }
+}
+
+// Shows the disc, what's left to saw, and what would hold it however much she sawed.
+fn circle_tint(game: Game, spot: Spot) -> Color? {
+  circle = try game.circle
+  if not circle.contains(spot) { return none }
+
+  cell = game.lake.at(spot)
+  if cell.is_land or (cell is :hut and circle.has_on_rim(spot)) { return snag_color }
+  if cell is :ice and circle.has_on_rim(spot) { return uncut_color }
+  if cell is :ice | :sawn | :hut { disc_color } else { none }
+}
+
+// The line around the disc is dashed until it's cut.
+fn draw_circle(edit picture: Canvas, game: Game, circle: Disc) {
+  for step, (point, rim) in outline(circle) {
+    if game.lake.at(rim).is_cut_through {
+      picture.dot(point, cut_color)
+    } else if step % 6 == 0 {
+      picture.dot(point, rope_color)
+    }
+  }
+
+  center = Point.of(circle.center)
+  if circle.contains(game.keeper) { picture.line(center, Point.of(game.keeper), rope_color) }
+  picture.stamp(center, stake)
+}
+
+// Points all around the edge of a disc, each with the cell of the rim that it's nearest to.
+fn outline(circle: Disc) -> List<(Point, Spot)> {
+  center = Point.of(circle.center)
+  east = Point { x: center.x + F64(circle.radius) + 0.35, y: center.y }
+  rim = grid.spots.filter(spot => circle.has_on_rim(spot))
+  count = 72 * circle.radius + 24
+  List.filled_by(count, step => {
+    point = east.turned(center, tau * F64(step) / F64(count))
+    (point, rim.min_by(spot => Point.of(spot).distance(point)) else panic("a disc has a rim"))
+  })
+}

@@ -1,0 +1,29 @@
+import ./helpers { game_on, play }
+
+// The top left corner of the picture, in characters.
+fn corner(game: Game, columns: Int, rows: Int) -> List<Text> {
+  var frame = tui.Frame.new((columns, rows))
+  draw(game).put_on(edit frame)
+  frame.text().lines().map(line => "{line}")
+}
+
+test "each thing can be told apart without color" {
+  expect corner(game_on(".HBR~=,#", 0, 0), 32, 2)
+    == [" () ▟██▙ ▐▙  ▄▖ ~~  \\/ / ,   ▟▙", "/▛▜\\▐▛▜▌▜██▛▟██▙  ~~ /\\   \" ▝▜▛▘"]
+}
+
+test "the rim shows what's left to saw, and what holds the disc" {
+  var game = game_on("H..\n...\n..R", 1, 1)
+  play(edit game, "1^")
+  expect circle_tint(game, Spot { x: 1, y: 0 }) == disc_color
+  expect circle_tint(game, Spot { x: 2, y: 0 }) == uncut_color
+  expect circle_tint(game, Spot { x: 0, y: 0 }) == snag_color
+  expect circle_tint(game, Spot { x: 2, y: 2 }) == snag_color
+  expect circle_tint(game, Spot { x: 3, y: 1 }) is none
+}
+
+test "a circle that reaches off the map can be drawn" {
+  var game = game_on(".", 0, 0)
+  play(edit game, each("1", "2", "3"))
+  expect corner(game, 4, 2)[1] == "/▛▜\\"
+}

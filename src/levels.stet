@@ -266,4 +266,28 @@ pub const all: List<Level> = [
       ^^<<<^2v>>^^vvv<^>^^^>^^<<<v<v<vvvv>xx>>^^<<<v<vv<v<
       """,
   },
+  Level {
+    name: "Break-Up",
+    tip: "The whole lake is going. Bring everything in.",
+    start: Spot { x: 0, y: 6 },
+    drawing: """
+      ##,,,,,,,###,,,,,,##
+      #,,.R....~~~.....,,#
+      ,,.......==~......,,
+      ,........~~........W
+      W........~B.H......,
+      ,.......~~.........,
+      ,.....H.~~.........,
+      ,,......~~~...R...,,
+      #,,,....~~=.....,,,#
+      ###,,,,,###,,,,,,###
+      """,
+    solution: """
+      ^^>>>>>>3<<<^^>>^>>>vvv<vvv<<^<^<x
+      >>>vv>v>>v>2>>v<v<<^<^^>^>>>vx
+      ^>^^2>>vv<<<<^^^^>>>>vxx
+      ^>>>>2>>vv<<<^<^^^>>>>vx^^>^><x^^^>>
+      vv<<<<<<<<<<<<<<<<^2vv<^<^^^>>>>vvvxxv<
+      """,
+  },
 ]

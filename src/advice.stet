@@ -1,0 +1,94 @@
+// The line under the lake, which says what can be done next.
+import ./app { App }
+import ./game { Game }
+import ./grid { Disc }
+import ./levels
+import ./route
+
+pub type Mood = plain | good | bad
+pub data Advice { text: Text, mood: Mood = :plain }
+
+pub fn for_app(app: App) -> Advice {
+  game = app.game
+  match game.status() {
+    :won => return Advice { text: praise(app), mood: :good }
+    :thawed => return Advice { text: "The thaw has come, and the ice is gone.", mood: :bad }
+    :working => {}
+  }
+
+  if app.refusal is some(refusal) { return Advice { text: refusal.message, mood: :bad } }
+  if has_load_on_hook(game) {
+    return Advice { text: "It's on the hook. Walk onto the winch to haul it in.", mood: :good }
+  }
+
+  if game.circle is some(circle) {
+    on_circle(game, circle)
+  } else {
+    Advice { text: app.level().tip }
+  }
+}
+
+fn praise(app: App) -> Text {
+  (days, par) = (app.game.day, app.level().par())
+  verdict = if days < par {
+    "That beats the old keeper's record!"
+  } else if days == par {
+    "The old keeper did no better."
+  } else {
+    "The old keeper took {par}."
+  }
+
+  onward = if app.best_days.size == levels.all.size {
+    "Every lake is cleared. Let the spring come."
+  } else {
+    "Press n for the next lake."
+  }
+
+  "All ashore in {days.with_noun("day", "days")}. {verdict}\n{onward}"
+}
+
+fn has_load_on_hook(game: Game) -> Bool {
+  grid.spots.any(spot => game.lake.hook_of(spot) is some(hook) and game.lake.at(hook).is_load())
+}
+
+fn on_circle(game: Game, circle: Disc) -> Advice {
+  if game.lake.grounds(circle) {
+    return Advice {
+      text: "There's rock or shore in this circle. Plant the stake again.",
+      mood: :bad,
+    }
+  }
+
+  uncut = grid.spots.filter(spot => game.lake.is_uncut(circle, spot))
+  if uncut.any(spot => game.lake.at(spot) is :hut) {
+    return Advice {
+      text: "A hut is on the rim, and she can't saw under it. Plant the stake again.",
+      mood: :bad,
+    }
+  }
+
+  if uncut.is_empty() { return on_free_disc(game) }
+
+  how = if route.around_rim(game).is_empty() {
+    "She can't get there on firm ice."
+  } else {
+    "Walk the rim, or press Space."
+  }
+
+  Advice { text: "{uncut.size.with_noun("cell", "cells")} of the rim left to saw. {how}" }
+}
+
+fn on_free_disc(game: Game) -> Advice {
+  if not game.has_turned_today {
+    return Advice { text: "The disc is free. Turn it with z or x.", mood: :good }
+  }
+
+  if game.day == game.last_day {
+    return Advice {
+      text: "This is the last day. Plant the stake again, and the thaw comes.",
+      mood: :bad,
+    }
+  }
+
+  Advice { text: "Turn it as often as you like, or plant the stake again to start a new day." }
+}

@@ -12,6 +12,7 @@ data Ground { paper: Color, ink: Color = :black, texture: Str = "        " }
 pub const forest_color: Color = :rgb(18, 44, 40)
 
 const forest = Ground { paper: forest_color, ink: :rgb(44, 96, 74), texture: " ▟▙ ▝▜▛▘" }
+const clearing = Ground { paper: forest_color }
 const shore = Ground { paper: :rgb(112, 106, 88), ink: :rgb(160, 154, 128), texture: " ,    \" " }
 const water = Ground { paper: :rgb(20, 62, 120), ink: :rgb(84, 140, 204), texture: "~~    ~~" }
 
@@ -78,6 +79,21 @@ const keeper = Sprite {
   bottom_ink: :rgb(170, 30, 190),
 }
 
+const keeper_in_white = Sprite {
+  ..keeper,
+  top_ink: :rgb(255, 255, 255),
+  bottom_ink: :rgb(255, 176, 255),
+}
+
+const keeper_aboard = Sprite { ..boat, top: "\\()/", top_ink: keeper_in_white.bottom_ink }
+
+// She has to stand out from whatever she's on.
+table keeper_on(cell: Cell) -> Sprite {
+  :boat                        => keeper_aboard
+  :shore or :winch or :cracked => keeper_in_white
+  _                            => keeper
+}
+
 table sprite_of(cell: Cell) -> Sprite? {
   :hut   => hut
   :boat  => boat
@@ -101,7 +117,7 @@ pub fn draw(game: Game) -> Canvas {
     if sprite_of(game.lake.at(spot)) is some(sprite) { picture.stamp(Point.of(spot), sprite) }
   }
 
-  picture.stamp(Point.of(game.keeper), keeper)
+  picture.stamp(Point.of(game.keeper), keeper_on(game.lake.at(game.keeper)))
   picture
 }
 
@@ -118,7 +134,7 @@ fn ground_at(game: Game, spot: Spot) -> Ground {
   if game.status() is :thawed and cell is :ice | :thin { return water }
 
   plain = match cell {
-    :forest => forest
+    :forest => if (spot.x + spot.y) % 2 == 0 { forest } else { clearing }
     :shore => shore
     :winch => Ground { paper: shore.paper }
     :hole => water
@@ -148,7 +164,7 @@ fn circle_tint(game: Game, spot: Spot) -> Color? {
 fn draw_circle(edit picture: Canvas, game: Game, circle: Disc) {
   for step, (point, rim) in outline(circle) {
     if game.lake.at(rim).is_cut_through {
-      picture.dot(point, cut_color)
+      picture.dot(point, if game.lake.at(rim) is :hole | :boat { water.ink } else { cut_color })
     } else if step % 6 == 0 {
       picture.dot(point, rope_color)
     }

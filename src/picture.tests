@@ -8,8 +8,8 @@ fn corner(game: Game, columns: Int, rows: Int) -> List<Text> {
 }
 
 test "each thing can be told apart without color" {
-  expect corner(game_on(".HBR~=,#", 0, 0), 32, 2)
-    == [" () ▟██▙ ▐▙  ▄▖ ~~  \\/ / ,   ▟▙", "/▛▜\\▐▛▜▌▜██▛▟██▙  ~~ /\\   \" ▝▜▛▘"]
+  expect corner(game_on(".HBR~=#,", 0, 0), 32, 2)
+    == [" () ▟██▙ ▐▙  ▄▖ ~~  \\/ / ▟▙  ,", "/▛▜\\▐▛▜▌▜██▛▟██▙  ~~ /\\ ▝▜▛▘  \""]
 }
 
 test "the rim shows what's left to saw, and what holds the disc" {

@@ -9,10 +9,13 @@ pub type Mood = plain | good | bad
 pub data Advice { text: Text, mood: Mood = :plain }
 
 pub fn for_app(app: App) -> Advice {
-  game = app.game
+  game = app.now.game
   match game.status() {
     :won => return Advice { text: praise(app), mood: :good }
-    :thawed => return Advice { text: "The thaw has come, and the ice is gone.", mood: :bad }
+    :thawed => return Advice {
+      text: "The thaw has come, and the ice is gone.\nPress u to undo, or r to start again.",
+      mood: :bad,
+    }
     :working => {}
   }
 
@@ -29,7 +32,7 @@ pub fn for_app(app: App) -> Advice {
 }
 
 fn praise(app: App) -> Text {
-  (days, par) = (app.game.day, app.level().par())
+  (days, par) = (app.now.game.day, app.level().par())
   verdict = if days < par {
     "That beats the old keeper's record!"
   } else if days == par {

@@ -4,53 +4,80 @@ import ./game { Game, Move, Refusal }
 import ./levels { Level }
 import ./route
 
-pub type Command = play(Move) | saw | next_lake | previous_lake
+pub type Command = play(Move) | saw | undo | restart | next_lake | previous_lake
+
+// All that undo brings back.
+pub data Position { level_index: Int, game: Game }
+
+fn Position.start_of(level_index: Int) -> Position {
+  Position { level_index, game: levels.all[level_index].new_game() }
+}
 
 pub type App {
-  pub readonly level_index: Int,
-  pub readonly game: Game,
+  pub readonly now: Position,
+  past: List<Frozen<Position>> = [],
+  // Whether the last change was a harmless step. A run of those is undone as one.
+  is_strolling: Bool = false,
   // Why the last command did nothing.
   pub readonly refusal: Refusal? = none,
   // The fewest days that each lake has been won in, by its index.
   pub readonly best_days: Map<Int, Int> = Map(),
 }
 
-pub fn App.new() -> App { App { level_index: 0, game: levels.all[0].new_game() } }
+pub fn App.new() -> App { App { now: Position.start_of(0) } }
 
-pub fn App.level(self) -> read Level { levels.all[@level_index] }
+pub fn App.level(self) -> read Level { levels.all[@now.level_index] }
 
 pub fn App.obey(edit self, command: Command) {
   @refusal = none
+  before = @now
   match command {
     :play(move) => @play(move)
     :saw => @saw()
-    :next_lake => @go_to(@level_index + 1)
-    :previous_lake => @go_to(@level_index - 1)
+    :undo => return @undo()
+    :restart => @go_by(0)
+    :next_lake => @go_by(1)
+    :previous_lake => @go_by(-1)
   }
+
+  if @now == before { return }
+
+  is_stroll = command is :play(:walk(_)) and is_harmless(before.game, @now.game)
+  if not (is_stroll and @is_strolling) { @past.push(Frozen.of(before)) }
+  @is_strolling = is_stroll
+}
+
+// Whether a step neither touched thin ice nor hauled anything in.
+fn is_harmless(before: Game, after: Game) -> Bool {
+  before.lake.at(before.keeper) is not :cracked
+    and after.lake.at(after.keeper) is not :cracked
+    and before.huts == after.huts
+    and before.boats == after.boats
+}
+
+fn App.undo(edit self) {
+  if @past.pop() is some(earlier) { @now = earlier.into_owned() }
+  @is_strolling = false
 }
 
 fn App.play(edit self, move: Move) {
-  @game.play(move) catch refusal {
+  @now.game.play(move) catch refusal {
     @refusal = refusal
     return
   }
 
-  if @game.status() is :won {
-    edit best = @best_days.get_or_insert(@level_index, @game.day)
-    best = min(best, @game.day)
+  if @now.game.status() is :won {
+    edit best = @best_days.get_or_insert(@now.level_index, @now.game.day)
+    best = min(best, @now.game.day)
   }
 }
 
 fn App.saw(edit self) {
-  if @game.circle is none { @refusal = :no_stake }
-  for direction in route.around_rim(@game) { @play(:walk(direction)) }
+  if @now.game.circle is none { @refusal = :no_stake }
+  for direction in route.around_rim(@now.game) { @play(:walk(direction)) }
 }
 
-// The first lake follows the last.
-fn App.go_to(edit self, index: Int) {
-  self = App {
-    level_index: index.floor_mod(levels.all.size),
-    game: levels.all[index.floor_mod(levels.all.size)].new_game(),
-    best_days: @best_days,
-  }
+// Starts the lake that's this many after the present one. The first follows the last.
+fn App.go_by(edit self, lakes: Int) {
+  @now = Position.start_of((@now.level_index + lakes).floor_mod(levels.all.size))
 }

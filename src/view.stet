@@ -22,19 +22,21 @@ table style_of(mood: Mood) -> Style {
 }
 
 table command_for(key: Key) -> Command? {
-  :up or :char('k')    => :play(:walk(:north))
-  :right or :char('l') => :play(:walk(:east))
-  :down or :char('j')  => :play(:walk(:south))
-  :left or :char('h')  => :play(:walk(:west))
-  :char('1')           => :play(:plant(1))
-  :char('2')           => :play(:plant(2))
-  :char('3')           => :play(:plant(3))
-  :char('z')           => :play(:turn(:counterclockwise))
-  :char('x')           => :play(:turn(:clockwise))
-  :char(' ')           => :saw
-  :char('n')           => :next_lake
-  :char('p')           => :previous_lake
-  _                    => none
+  :up or :char('k')        => :play(:walk(:north))
+  :right or :char('l')     => :play(:walk(:east))
+  :down or :char('j')      => :play(:walk(:south))
+  :left or :char('h')      => :play(:walk(:west))
+  :char('1')               => :play(:plant(1))
+  :char('2')               => :play(:plant(2))
+  :char('3')               => :play(:plant(3))
+  :char('z')               => :play(:turn(:counterclockwise))
+  :char('x')               => :play(:turn(:clockwise))
+  :char(' ')               => :saw
+  :char('u') or :backspace => :undo
+  :char('r')               => :restart
+  :char('n')               => :next_lake
+  :char('p')               => :previous_lake
+  _                        => none
 }
 
 const key_hints: List<(Text, Text)> = [
@@ -42,6 +44,8 @@ const key_hints: List<(Text, Text)> = [
   ("123", "stake"),
   ("Space", "saw"),
   ("z x", "turn"),
+  ("u", "undo"),
+  ("r", "restart"),
   ("n p", "lake"),
   ("q", "quit"),
 ]
@@ -68,7 +72,10 @@ pub fn show(edit app: App) {
 
 fn show_page(app: App) {
   show_header(app)
-  ui.canvas(height: :fixed(canvas.rows), (edit frame) => picture.draw(app.game).put_on(edit frame))
+  ui.canvas(
+    height: :fixed(canvas.rows),
+    (edit frame) => picture.draw(app.now.game).put_on(edit frame),
+  )
 
   said = advice.for_app(app)
   ui.column(
@@ -86,10 +93,10 @@ fn show_page(app: App) {
 }
 
 fn show_header(app: App) {
-  (game, level) = (app.game, app.level())
+  (game, level) = (app.now.game, app.level())
   ui.row(gap: 2, padding: (1, 0), () => {
-    ui.label("{app.level_index + 1}/{levels.all.size} {level.name}", style: strong)
-    if app.best_days.get(app.level_index) is some(best) {
+    ui.label("{app.now.level_index + 1}/{levels.all.size} {level.name}", style: strong)
+    if app.best_days.get(app.now.level_index) is some(best) {
       ui.label(
         if best <= level.par() { "★ best {best}" } else { "best {best}" },
         style: style_of(:good),

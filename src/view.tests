@@ -53,6 +53,8 @@ test "the thaw comes when the days run out" {
   for _ in 0..3 { _ = player.press("1 xzhj") }
   expect player.press("1 xz").contains("This is the last day")
   expect player.press("1").contains("The thaw has come")
+  expect player.press("u").contains("Day 4 of 4")
+  expect player.press("r") == screen_after("")
 }
 
 test "a small terminal is told what's needed" {

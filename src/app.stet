@@ -1,5 +1,6 @@
 // A session of play: which lake is up, and what the player's commands do. It knows nothing about
 // the screen.
+import ./film { Film, Shot }
 import ./game { Game, Move, Refusal }
 import ./levels { Level }
 import ./route
@@ -18,6 +19,7 @@ pub type App {
   past: List<Frozen<Position>> = [],
   // Whether the last change was a harmless step. A run of those is undone as one.
   is_strolling: Bool = false,
+  film: Film = Film.of([]),
   // Why the last command did nothing.
   pub readonly refusal: Refusal? = none,
   // The fewest days that each lake has been won in, by its index.
@@ -28,12 +30,20 @@ pub fn App.new() -> App { App { now: Position.start_of(0) } }
 
 pub fn App.level(self) -> read Level { levels.all[@now.level_index] }
 
+pub fn App.is_animating(self) -> Bool { @film.shot() is not none }
+
+pub fn App.advance_film(edit self) { @film.advance() }
+
+// What the lake looks like at this moment.
+pub fn App.shot(self) -> Shot { @film.shot() else Shot { game: @now.game } }
+
 pub fn App.obey(edit self, command: Command) {
   @refusal = none
+  @film = Film.of([])
   before = @now
   match command {
-    :play(move) => @play(move)
-    :saw => @saw()
+    :play(move) => @film = Film.of(@play(move))
+    :saw => @film = Film.of(@saw())
     :undo => return @undo()
     :restart => @go_by(0)
     :next_lake => @go_by(1)
@@ -60,21 +70,32 @@ fn App.undo(edit self) {
   @is_strolling = false
 }
 
-fn App.play(edit self, move: Move) {
+// Makes the move if it's allowed, and returns the shots that show it.
+fn App.play(edit self, move: Move) -> List<Shot> {
+  before = @now.game
   @now.game.play(move) catch refusal {
     @refusal = refusal
-    return
+    return []
   }
 
   if @now.game.status() is :won {
     edit best = @best_days.get_or_insert(@now.level_index, @now.game.day)
     best = min(best, @now.game.day)
   }
+
+  film.between(before, move, @now.game)
 }
 
-fn App.saw(edit self) {
+fn App.saw(edit self) -> List<Shot> {
   if @now.game.circle is none { @refusal = :no_stake }
-  for direction in route.around_rim(@now.game) { @play(:walk(direction)) }
+
+  var shots = List<Shot>()
+  for direction in route.around_rim(@now.game) {
+    shots.push(Shot { game: @now.game })
+    shots.append(@play(:walk(direction)))
+  }
+
+  shots
 }
 
 // Starts the lake that's this many after the present one. The first follows the last.

@@ -1,6 +1,6 @@
 // A surface of colored characters that can be drawn on in layers.
 import extra/tui { Color }
-import ./grid { Spot }
+import ./grid { Disc, Spot }
 
 // A cell of the map is this many characters, which makes it about square.
 pub const cell_columns = 4
@@ -24,6 +24,8 @@ pub fn Point.of_character(column: Int, row: Int) -> Point {
 fn nearest(value: F64) -> Int { value.round().to_int() else panic("a point is near the map") }
 
 pub fn Point.spot(self) -> Spot? { Spot.of(nearest(@x), nearest(@y)) }
+
+pub fn Point.is_on(self, disc: Disc) -> Bool { @spot() is some(spot) and disc.contains(spot) }
 
 pub fn Point.distance(self, other: Point) -> F64 { (@x - other.x).hypot(@y - other.y) }
 

@@ -2,6 +2,7 @@
 import math { tau }
 import extra/tui { Color }
 import ./canvas { Canvas, Point, Sprite, Tile }
+import ./film { Shot }
 import ./game { Game }
 import ./grid { Disc, Spot }
 import ./lake { Cell }
@@ -102,9 +103,10 @@ table sprite_of(cell: Cell) -> Sprite? {
   _      => none
 }
 
-pub fn draw(game: Game) -> Canvas {
-  var picture = Canvas.new((column, row) => ground_tile(game, column, row))
-  if game.circle is some(circle) { draw_circle(edit picture, game, circle) }
+pub fn draw(shot: Shot) -> Canvas {
+  game = shot.game
+  var picture = Canvas.new((column, row) => ground_tile(shot, column, row))
+  if game.circle is some(circle) { draw_circle(edit picture, shot, circle) }
 
   for spot in grid.spots {
     if game.lake.hook_of(spot) is some(end) {
@@ -114,16 +116,41 @@ pub fn draw(game: Game) -> Canvas {
   }
 
   for spot in grid.spots {
-    if sprite_of(game.lake.at(spot)) is some(sprite) { picture.stamp(Point.of(spot), sprite) }
+    if sprite_of(game.lake.at(spot)) is some(sprite) {
+      picture.stamp(shown_at(shot, Point.of(spot)), sprite)
+    }
   }
 
-  picture.stamp(Point.of(game.keeper), keeper_on(game.lake.at(game.keeper)))
+  if shot.motion is :haul(load, place) and sprite_of(load) is some(sprite) {
+    picture.stamp(place, sprite)
+  }
+
+  picture.stamp(shown_at(shot, Point.of(game.keeper)), keeper_on(game.lake.at(game.keeper)))
   picture
 }
 
-fn ground_tile(game: Game, column: Int, row: Int) -> Tile {
-  spot = Point.of_character(column, row).spot() else panic("the canvas is the size of the map")
-  ground = ground_at(game, spot)
+// Where a point of the map is drawn, which is somewhere else if it's on a disc in mid-turn.
+fn shown_at(shot: Shot, point: Point) -> Point {
+  if shot.motion is :swing(angle) and shot.game.circle is some(circle) and point.is_on(circle) {
+    point.turned(Point.of(circle.center), angle)
+  } else {
+    point
+  }
+}
+
+// The ground that's seen at a point. A disc in mid-turn uncovers some water at its edge.
+fn ground_under(shot: Shot, point: Point) -> Ground {
+  var source = point
+  if shot.motion is :swing(angle) and shot.game.circle is some(circle) {
+    at_rest = point.turned(Point.of(circle.center), -angle)
+    if at_rest.is_on(circle) { source = at_rest } else if point.is_on(circle) { return water }
+  }
+
+  ground_at(shot.game, source.spot() else panic("the canvas is the size of the map"))
+}
+
+fn ground_tile(shot: Shot, column: Int, row: Int) -> Tile {
+  ground = ground_under(shot, Point.of_character(column, row))
   place = row % canvas.cell_rows * canvas.cell_columns + column % canvas.cell_columns
   glyph = ground.texture.chars.get(place) else panic("a texture fills its cell")
   Tile { glyph, ink: ground.ink, paper: ground.paper }
@@ -161,7 +188,8 @@ fn circle_tint(game: Game, spot: Spot) -> Color? {
 }
 
 // The line around the disc is dashed until it's cut.
-fn draw_circle(edit picture: Canvas, game: Game, circle: Disc) {
+fn draw_circle(edit picture: Canvas, shot: Shot, circle: Disc) {
+  game = shot.game
   for step, (point, rim) in outline(circle) {
     if game.lake.at(rim).is_cut_through {
       picture.dot(point, if game.lake.at(rim) is :hole | :boat { water.ink } else { cut_color })
@@ -171,7 +199,10 @@ fn draw_circle(edit picture: Canvas, game: Game, circle: Disc) {
   }
 
   center = Point.of(circle.center)
-  if circle.contains(game.keeper) { picture.line(center, Point.of(game.keeper), rope_color) }
+  if circle.contains(game.keeper) {
+    picture.line(center, shown_at(shot, Point.of(game.keeper)), rope_color)
+  }
+
   picture.stamp(center, stake)
 }
 

@@ -3,7 +3,7 @@ import ./helpers { game_on, play }
 // The top left corner of the picture, in characters.
 fn corner(game: Game, columns: Int, rows: Int) -> List<Text> {
   var frame = tui.Frame.new((columns, rows))
-  draw(game).put_on(edit frame)
+  draw(Shot { game }).put_on(edit frame)
   frame.text().lines().map(line => "{line}")
 }
 
@@ -26,4 +26,20 @@ test "a circle that reaches off the map can be drawn" {
   var game = game_on(".", 0, 0)
   play(edit game, each("1", "2", "3"))
   expect corner(game, 4, 2)[1] == "/▛▜\\"
+}
+
+test "a turn's film starts where the hut was, and ends where it is" {
+  var game = game_on(".....\n.....\n...H.\n.....\n.....", 2, 2)
+  play(edit game, "2^^>>vvvv<<<<^^^^>")
+  before = copy game
+  (spin, hut_spot) = each(
+    (grid.Spin.clockwise, Spot { x: 2, y: 3 }),
+    (grid.Spin.counterclockwise, Spot { x: 2, y: 1 }),
+  )
+  game.play(:turn(spin))
+  expect game.lake.at(hut_spot) is :hut
+
+  places =
+    film.between(before, :turn(spin), game).map(shot => shown_at(shot, Point.of(hut_spot)).spot())
+  expect places[0] == Spot { x: 3, y: 2 } and places[places.size - 1] == hut_spot
 }

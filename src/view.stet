@@ -4,7 +4,8 @@ import extra/tui { Key, Run, Style }
 import ./advice { Mood }
 import ./app { App, Command }
 import ./canvas
-import ./game { Tally }
+import ./film
+import ./game { Game, Tally }
 import ./levels
 import ./picture
 
@@ -59,6 +60,7 @@ pub fn show(edit app: App) {
   })
 
   if ui.is_pressed(:char('q')) { ui.quit() }
+  if app.is_animating() and ui.every("film", film.shot_time) { app.advance_film() }
 
   ui.with_size((screen_columns, screen_rows) => {
     if screen_columns < canvas.columns or screen_rows < rows {
@@ -71,11 +73,9 @@ pub fn show(edit app: App) {
 }
 
 fn show_page(app: App) {
-  show_header(app)
-  ui.canvas(
-    height: :fixed(canvas.rows),
-    (edit frame) => picture.draw(app.now.game).put_on(edit frame),
-  )
+  shot = app.shot()
+  show_header(app, shot.game)
+  ui.canvas(height: :fixed(canvas.rows), (edit frame) => picture.draw(shot).put_on(edit frame))
 
   said = advice.for_app(app)
   ui.column(
@@ -92,8 +92,8 @@ fn show_page(app: App) {
   )
 }
 
-fn show_header(app: App) {
-  (game, level) = (app.now.game, app.level())
+fn show_header(app: App, game: Game) {
+  level = app.level()
   ui.row(gap: 2, padding: (1, 0), () => {
     ui.label("{app.now.level_index + 1}/{levels.all.size} {level.name}", style: strong)
     if app.best_days.get(app.now.level_index) is some(best) {

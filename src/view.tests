@@ -3,10 +3,21 @@ type Player { app: App, session: ui.Session }
 
 fn Player.new() -> Player { Player { app: App.new(), session: ui.Session.new((80, 24)) } }
 
-// Returns the text on the screen after these keys are typed.
+// Returns the text on the screen just after these keys are typed.
 fn Player.press(edit self, keys: Str) -> Text {
   @session.send_keys(keys)
   @session.render((edit provider) => with ui.View = edit provider { show(edit @app) }).text()
+}
+
+// Returns the screens that follow, until nothing moves.
+fn Player.watch(edit self) -> List<Text> {
+  var screens = List<Text>()
+  while @app.is_animating() {
+    @session.advance(film.shot_time)
+    screens.push(@press(""))
+  }
+
+  screens
 }
 
 fn screen_after(keys: Str) -> Text {
@@ -67,4 +78,26 @@ test "a screen of any size can be drawn" {
   var player = Player.new()
   player.session.resize((each(0, 1, 80, 81, 250), each(0, 1, 24, 25, 70)))
   expect player.press("") succeeds
+}
+
+test "sawing, turning and hauling are shown in motion, and then the screen rests" {
+  var player = Player.new()
+  _ = player.press(first_stake)
+  for keys in [" ", "x", "xllllkl"] {
+    _ = player.press(keys)
+    expect Set.of(player.watch()).size > 4
+    expect player.session.next_timeout() is none
+  }
+}
+
+test "keys that are typed ahead do the same as keys that wait for the film" {
+  var patient = Player.new(), hasty = Player.new()
+  for key in first_win.chars {
+    _ = patient.press("{key}")
+    _ = patient.watch()
+  }
+
+  _ = hasty.press(first_win)
+  _ = hasty.watch()
+  expect hasty.press("") == patient.press("")
 }

@@ -3,16 +3,10 @@
 import ./film { Film, Shot }
 import ./game { Game, Move, Refusal }
 import ./levels { Level }
+import ./position { Position }
 import ./route
 
 pub type Command = play(Move) | saw | undo | restart | next_lake | previous_lake
-
-// All that undo brings back.
-pub data Position { level_index: Int, game: Game }
-
-fn Position.start_of(level_index: Int) -> Position {
-  Position { level_index, game: levels.all[level_index].new_game() }
-}
 
 pub type App {
   pub readonly now: Position,
@@ -35,7 +29,7 @@ pub fn App.is_animating(self) -> Bool { @film.shot() is not none }
 pub fn App.advance_film(edit self) { @film.advance() }
 
 // What the lake looks like at this moment.
-pub fn App.shot(self) -> Shot { @film.shot() else Shot { game: @now.game } }
+pub fn App.shot(self) -> Shot { @film.shot() else @now.shot() }
 
 pub fn App.obey(edit self, command: Command) {
   @refusal = none
@@ -72,8 +66,7 @@ fn App.undo(edit self) {
 
 // Makes the move if it's allowed, and returns the shots that show it.
 fn App.play(edit self, move: Move) -> List<Shot> {
-  before = @now.game
-  @now.game.play(move) catch refusal {
+  shots = @now.play(move) catch refusal {
     @refusal = refusal
     return []
   }
@@ -83,7 +76,7 @@ fn App.play(edit self, move: Move) -> List<Shot> {
     best = min(best, @now.game.day)
   }
 
-  film.between(before, move, @now.game)
+  shots
 }
 
 fn App.saw(edit self) -> List<Shot> {
@@ -91,7 +84,7 @@ fn App.saw(edit self) -> List<Shot> {
 
   var shots = List<Shot>()
   for direction in route.around_rim(@now.game) {
-    shots.push(Shot { game: @now.game })
+    shots.push(@now.shot())
     shots.append(@play(:walk(direction)))
   }
 

@@ -1,4 +1,5 @@
 // A surface of colored characters that can be drawn on in layers.
+import math { tau }
 import extra/tui { Color }
 import ./grid { Disc, Spot }
 
@@ -38,6 +39,18 @@ pub fn Point.toward(self, other: Point, fraction: F64) -> Point {
 pub fn Point.turned(self, center: Point, angle: F64) -> Point {
   (dx, dy, cos, sin) = (@x - center.x, @y - center.y, angle.cos(), angle.sin())
   Point { x: center.x + dx * cos - dy * sin, y: center.y + dx * sin + dy * cos }
+}
+
+// Points all around the edge of a disc, each with the cell of the rim that it's nearest to.
+pub fn outline(circle: Disc) -> List<(Point, Spot)> {
+  center = Point.of(circle.center)
+  east = Point { x: center.x + F64(circle.radius) + 0.35, y: center.y }
+  rim = grid.spots.filter(spot => circle.has_on_rim(spot))
+  count = 72 * circle.radius + 24
+  List.filled_by(count, step => {
+    point = east.turned(center, tau * F64(step) / F64(count))
+    (point, rim.min_by(spot => Point.of(spot).distance(point)) else panic("a disc has a rim"))
+  })
 }
 
 pub data Tile { glyph: Char, ink: Color, paper: Color }

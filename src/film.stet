@@ -3,6 +3,7 @@
 import math { pi }
 import ./canvas { Point }
 import ./game { Game, Move }
+import ./grid { Spin }
 import ./lake { Cell }
 
 pub const shot_time = 35ms
@@ -17,7 +18,7 @@ pub type Motion =
   // This load is on its way up the winch's cable.
   | haul(Cell, Point)
 
-pub data Shot { game: Game, motion: Motion = :still }
+pub data Shot { game: Game, scars: List<Point> = [], motion: Motion = :still }
 
 pub type Film { shots: Frozen<List<Shot>>, shown: Int = 0 }
 
@@ -28,18 +29,21 @@ pub fn Film.shot(self) -> read Shot? { @shots.value.get(@shown) }
 
 pub fn Film.advance(edit self) { @shown += 1 }
 
-// The shots that come between the game before a move and the game after it. Most moves need none.
-pub fn between(before: Game, move: Move, after: Game) -> List<Shot> {
+pub fn quarter_turn(spin: Spin) -> F64 {
+  if spin is :clockwise { pi / 2.0 } else { -pi / 2.0 }
+}
+
+// The shots that come between the game before a move and the shot after it. Most moves need none.
+pub fn between(before: Game, move: Move, after: Shot) -> List<Shot> {
   if move is :turn(spin) {
-    quarter = if spin is :clockwise { pi / 2.0 } else { -pi / 2.0 }
     return progress(shots_per_turn)
-      .map(done => Shot { game: after, motion: :swing((done - 1.0) * quarter) })
+      .map(done => Shot { ..after, motion: :swing((done - 1.0) * quarter_turn(spin)) })
   }
 
-  if before.lake.hook_of(after.keeper) is some(hook) and before.lake.at(hook).is_load() {
+  if before.lake.hook_of(after.game.keeper) is some(hook) and before.lake.at(hook).is_load() {
     return progress(shots_per_haul).map(done => {
-      place = Point.of(hook).toward(Point.of(after.keeper), done)
-      Shot { game: after, motion: :haul(before.lake.at(hook), place) }
+      place = Point.of(hook).toward(Point.of(after.game.keeper), done)
+      Shot { ..after, motion: :haul(before.lake.at(hook), place) }
     })
   }
 

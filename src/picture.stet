@@ -1,5 +1,4 @@
 // Draws a game. Everything has its own characters, so it can be played without color too.
-import math { tau }
 import extra/tui { Color }
 import ./canvas { Canvas, Point, Sprite, Tile }
 import ./film { Shot }
@@ -33,6 +32,7 @@ const disc_color: Color = :rgb(250, 253, 255)
 const uncut_color: Color = :rgb(252, 228, 170)
 const snag_color: Color = :rgb(240, 138, 126)
 const cut_color: Color = :rgb(8, 40, 96)
+const scar_color: Color = :rgb(150, 186, 216)
 const rope_color: Color = :rgb(176, 118, 44)
 const hook_color: Color = :rgb(0, 138, 84)
 
@@ -106,6 +106,14 @@ table sprite_of(cell: Cell) -> Sprite? {
 pub fn draw(shot: Shot) -> Canvas {
   game = shot.game
   var picture = Canvas.new((column, row) => ground_tile(shot, column, row))
+  for scar in shot.scars {
+    if scar.spot() is some(spot)
+        and game.lake.at(spot) is :ice | :sawn | :hut
+        and game.status() is not :thawed {
+      picture.dot(shown_at(shot, scar), scar_color)
+    }
+  }
+
   if game.circle is some(circle) { draw_circle(edit picture, shot, circle) }
 
   for spot in grid.spots {
@@ -190,7 +198,7 @@ fn circle_tint(game: Game, spot: Spot) -> Color? {
 // The line around the disc is dashed until it's cut.
 fn draw_circle(edit picture: Canvas, shot: Shot, circle: Disc) {
   game = shot.game
-  for step, (point, rim) in outline(circle) {
+  for step, (point, rim) in canvas.outline(circle) {
     if game.lake.at(rim).is_cut_through {
       picture.dot(point, if game.lake.at(rim) is :hole | :boat { water.ink } else { cut_color })
     } else if step % 6 == 0 {
@@ -204,16 +212,4 @@ fn draw_circle(edit picture: Canvas, shot: Shot, circle: Disc) {
   }
 
   picture.stamp(center, stake)
-}
-
-// Points all around the edge of a disc, each with the cell of the rim that it's nearest to.
-fn outline(circle: Disc) -> List<(Point, Spot)> {
-  center = Point.of(circle.center)
-  east = Point { x: center.x + F64(circle.radius) + 0.35, y: center.y }
-  rim = grid.spots.filter(spot => circle.has_on_rim(spot))
-  count = 72 * circle.radius + 24
-  List.filled_by(count, step => {
-    point = east.turned(center, tau * F64(step) / F64(count))
-    (point, rim.min_by(spot => Point.of(spot).distance(point)) else panic("a disc has a rim"))
-  })
 }

@@ -39,7 +39,7 @@ test "a turn's film starts where the hut was, and ends where it is" {
   game.play(:turn(spin))
   expect game.lake.at(hut_spot) is :hut
 
-  places =
-    film.between(before, :turn(spin), game).map(shot => shown_at(shot, Point.of(hut_spot)).spot())
+  places = film.between(before, :turn(spin), Shot { game })
+    .map(shot => shown_at(shot, Point.of(hut_spot)).spot())
   expect places[0] == Spot { x: 3, y: 2 } and places[places.size - 1] == hut_spot
 }

@@ -1,0 +1,40 @@
+// A game in progress, with the marks that it has left on the ice. This is what undo brings back.
+import ./canvas { Point }
+import ./film { Shot }
+import ./game { Game, Move }
+import ./levels
+
+pub data Position {
+  level_index: Int,
+  game: Game,
+  // The lines where old discs have refrozen. They're only for show, and no rule looks at them.
+  scars: List<Point> = [],
+}
+
+pub fn Position.start_of(level_index: Int) -> Position {
+  Position { level_index, game: levels.all[level_index].new_game() }
+}
+
+pub fn Position.shot(self) -> Shot { Shot { game: @game, scars: @scars } }
+
+// Makes the move and returns the shots that show it, or fails with a Refusal.
+pub fn Position.play(edit self, move: Move) -> List<Shot> {
+  before = @game
+  @game.play(move)
+
+  if before.circle is some(circle) {
+    if @game.day > before.day {
+      @scars.append(canvas.outline(circle).map(((point, _)) => point))
+    }
+
+    if move is :turn(spin) {
+      for edit scar in @scars {
+        if scar.is_on(circle) {
+          scar = scar.turned(Point.of(circle.center), film.quarter_turn(spin))
+        }
+      }
+    }
+  }
+
+  film.between(before, move, @shot())
+}

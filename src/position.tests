@@ -1,0 +1,23 @@
+import ./grid { Spot }
+
+fn Position.play_all(edit self, moves: Str) {
+  for move in levels.parse_moves(moves) { _ = @play(move) }
+}
+
+fn Position.has_scar_at(self, x: Int, y: Int) -> Bool {
+  @scars.any(scar => scar.spot() == Spot { x, y })
+}
+
+test "a disc that has turned leaves a scar, which the next disc carries" {
+  var position = Position.start_of(0)
+  position.play_all(">>>1^>vv<<^^>v1")
+  expect position.scars.is_empty()
+
+  // The first disc is around (7, 5), and the second is around (9, 5).
+  position.play_all("^>vv<<^^xz>>>v1")
+  expect position.has_scar_at(8, 5) and not position.has_scar_at(9, 4)
+  position.play_all("^>vv<<^^x")
+  expect position.has_scar_at(9, 4)
+    and position.has_scar_at(6, 5)
+    and not position.has_scar_at(8, 5)
+}

@@ -9,6 +9,10 @@ pub type Mood = plain | good | bad
 pub data Advice { text: Text, mood: Mood = :plain }
 
 pub fn for_app(app: App) -> Advice {
+  if app.is_watching() {
+    return Advice { text: "This is how the old keeper did it. Press any key to go back." }
+  }
+
   game = app.now.game
   match game.status() {
     :won => return Advice { text: praise(app), mood: :good }

@@ -6,7 +6,7 @@ import ./levels { Level }
 import ./position { Position }
 import ./route
 
-pub type Command = play(Move) | saw | undo | restart | next_lake | previous_lake
+pub type Command = play(Move) | saw | undo | watch | restart | next_lake | previous_lake
 
 pub type App {
   pub readonly now: Position,
@@ -14,6 +14,7 @@ pub type App {
   // Whether the last change was a harmless step. A run of those is undone as one.
   is_strolling: Bool = false,
   film: Film = Film.of([]),
+  is_film_a_replay: Bool = false,
   // Why the last command did nothing.
   pub readonly refusal: Refusal? = none,
   // The fewest days that each lake has been won in, by its index.
@@ -26,6 +27,10 @@ pub fn App.level(self) -> read Level { levels.all[@now.level_index] }
 
 pub fn App.is_animating(self) -> Bool { @film.shot() is not none }
 
+pub fn App.is_watching(self) -> Bool { @is_film_a_replay and @is_animating() }
+
+pub fn App.stop_film(edit self) { (@film, @is_film_a_replay) = (Film.of([]), false) }
+
 pub fn App.advance_film(edit self) { @film.advance() }
 
 // What the lake looks like at this moment.
@@ -33,12 +38,13 @@ pub fn App.shot(self) -> Shot { @film.shot() else @now.shot() }
 
 pub fn App.obey(edit self, command: Command) {
   @refusal = none
-  @film = Film.of([])
+  @stop_film()
   before = @now
   match command {
     :play(move) => @film = Film.of(@play(move))
     :saw => @film = Film.of(@saw())
     :undo => return @undo()
+    :watch => (@film, @is_film_a_replay) = (Film.of(position.replay_of(@now.level_index)), true)
     :restart => @go_by(0)
     :next_lake => @go_by(1)
     :previous_lake => @go_by(-1)

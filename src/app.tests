@@ -16,9 +16,9 @@ test "undo takes back a turn, a whole cut, a stake or a whole walk" {
   }
 
   expect app.now.game.status() is :won
-  for position in reverse seen {
+  for earlier in reverse seen {
     app.obey(:undo)
-    expect app.now == position
+    expect app.now == earlier
   }
 
   app.obey(:undo)

@@ -4,6 +4,10 @@ import ./film { Shot }
 import ./game { Game, Move }
 import ./levels
 
+// How many shots the replay rests for, after a step and after anything worth a closer look.
+const step_pause = 2
+const long_pause = 18
+
 pub data Position {
   level_index: Int,
   game: Game,
@@ -37,4 +41,17 @@ pub fn Position.play(edit self, move: Move) -> List<Shot> {
   }
 
   film.between(before, move, @shot())
+}
+
+// A film of a lake's solution, from its start.
+pub fn replay_of(level_index: Int) -> List<Shot> {
+  var position = Position.start_of(level_index)
+  var shots = List.filled(long_pause, position.shot())
+  for move in levels.parse_moves(levels.all[level_index].solution) {
+    shots.append(position.play(move) catch _ { panic("a level's solution is legal") })
+    is_step = move is :walk(_) and position.game.status() is :working
+    shots.grow_by(if is_step { step_pause } else { long_pause }, position.shot())
+  }
+
+  shots
 }

@@ -21,3 +21,10 @@ test "a disc that has turned leaves a scar, which the next disc carries" {
     and position.has_scar_at(6, 5)
     and not position.has_scar_at(8, 5)
 }
+
+test "every lake's replay runs from its start to a win" {
+  index = each(0..levels.all.size)
+  shots = replay_of(index)
+  expect shots[0].game == levels.all[index].new_game()
+  expect shots[shots.size - 1].game.status() is :won
+}

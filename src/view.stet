@@ -35,6 +35,7 @@ table command_for(key: Key) -> Command? {
   :char(' ')               => :saw
   :char('u') or :backspace => :undo
   :char('r')               => :restart
+  :char('w')               => :watch
   :char('n')               => :next_lake
   :char('p')               => :previous_lake
   _                        => none
@@ -55,7 +56,7 @@ const key_hints: List<(Text, Text)> = [
 pub fn show(edit app: App) {
   ui.intercept_keys(event => {
     :key(key, :plain) = event else return false
-    app.obey(command_for(key) else return false)
+    if app.is_watching() { app.stop_film() } else { app.obey(command_for(key) else return false) }
     true
   })
 

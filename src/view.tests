@@ -101,3 +101,17 @@ test "keys that are typed ahead do the same as keys that wait for the film" {
   _ = hasty.watch()
   expect hasty.press("") == patient.press("")
 }
+
+test "w shows a solution, and any key goes back to the game as it was" {
+  var player = Player.new()
+  before = player.press("lll")
+  expect player.press("w").contains("how the old keeper did it")
+  expect player.press(each("l", "q", "w", "\r")) == before and not player.session.has_quit()
+}
+
+test "watching a solution to its end wins nothing" {
+  var player = Player.new()
+  _ = player.press("w")
+  expect player.watch().any(screen => screen.contains("Huts 1/1"))
+  expect player.press("") == screen_after("")
+}

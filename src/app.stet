@@ -6,7 +6,7 @@ import ./levels { Level }
 import ./position { Position }
 import ./route
 
-pub type Command = play(Move) | saw | undo | watch | restart | next_lake | previous_lake
+pub type Command = play(Move) | saw | undo | watch | help | restart | next_lake | previous_lake
 
 pub type App {
   pub readonly now: Position,
@@ -15,6 +15,7 @@ pub type App {
   is_strolling: Bool = false,
   film: Film = Film.of([]),
   is_film_a_replay: Bool = false,
+  pub readonly is_reading_help: Bool = false,
   // Why the last command did nothing.
   pub readonly refusal: Refusal? = none,
   // The fewest days that each lake has been won in, by its index.
@@ -29,7 +30,10 @@ pub fn App.is_animating(self) -> Bool { @film.shot() is not none }
 
 pub fn App.is_watching(self) -> Bool { @is_film_a_replay and @is_animating() }
 
-pub fn App.stop_film(edit self) { (@film, @is_film_a_replay) = (Film.of([]), false) }
+// Puts away the help or the film, so that the game is shown as it stands.
+pub fn App.back_to_game(edit self) {
+  (@film, @is_film_a_replay, @is_reading_help) = (Film.of([]), false, false)
+}
 
 pub fn App.advance_film(edit self) { @film.advance() }
 
@@ -38,13 +42,14 @@ pub fn App.shot(self) -> Shot { @film.shot() else @now.shot() }
 
 pub fn App.obey(edit self, command: Command) {
   @refusal = none
-  @stop_film()
+  @back_to_game()
   before = @now
   match command {
     :play(move) => @film = Film.of(@play(move))
     :saw => @film = Film.of(@saw())
     :undo => return @undo()
     :watch => (@film, @is_film_a_replay) = (Film.of(position.replay_of(@now.level_index)), true)
+    :help => @is_reading_help = true
     :restart => @go_by(0)
     :next_lake => @go_by(1)
     :previous_lake => @go_by(-1)

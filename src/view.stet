@@ -6,6 +6,7 @@ import ./app { App, Command }
 import ./canvas
 import ./film
 import ./game { Game, Tally }
+import ./help
 import ./levels
 import ./picture
 
@@ -36,6 +37,7 @@ table command_for(key: Key) -> Command? {
   :char('u') or :backspace => :undo
   :char('r')               => :restart
   :char('w')               => :watch
+  :char('?')               => :help
   :char('n')               => :next_lake
   :char('p')               => :previous_lake
   _                        => none
@@ -47,8 +49,8 @@ const key_hints: List<(Text, Text)> = [
   ("Space", "saw"),
   ("z x", "turn"),
   ("u", "undo"),
-  ("r", "restart"),
   ("n p", "lake"),
+  ("?", "help"),
   ("q", "quit"),
 ]
 
@@ -56,7 +58,12 @@ const key_hints: List<(Text, Text)> = [
 pub fn show(edit app: App) {
   ui.intercept_keys(event => {
     :key(key, :plain) = event else return false
-    if app.is_watching() { app.stop_film() } else { app.obey(command_for(key) else return false) }
+    if app.is_watching() or app.is_reading_help {
+      app.back_to_game()
+    } else {
+      app.obey(command_for(key) else return false)
+    }
+
     true
   })
 
@@ -68,7 +75,9 @@ pub fn show(edit app: App) {
       ui.text("The lake needs a terminal of {canvas.columns} by {rows}. Enlarge it, or press q.")
     } else {
       margins = (Size((screen_columns - canvas.columns) / 2), Size((screen_rows - rows) / 2))
-      ui.column(height: :fill, padding: margins, style: page, () => show_page(app))
+      ui.column(height: :fill, padding: margins, style: page, () => {
+        if app.is_reading_help { help.show(strong) } else { show_page(app) }
+      })
     }
   })
 }

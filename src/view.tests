@@ -115,3 +115,16 @@ test "watching a solution to its end wins nothing" {
   expect player.watch().any(screen => screen.contains("Huts 1/1"))
   expect player.press("") == screen_after("")
 }
+
+test "the help fits on the screen, and any key closes it" {
+  text = screen_after("?")
+  expect text.contains("Circles in the Lake")
+    and text.contains("go back")
+    and not text.contains("…")
+  expect screen_after("?l") == screen_after("")
+}
+
+test "every lake's tip fits under it" {
+  index = each(0..levels.all.size)
+  expect screen_after("n".repeat(index)).words().list().join(" ").contains(levels.all[index].tip)
+}

@@ -118,8 +118,9 @@ pub fn draw(shot: Shot) -> Canvas {
 
   for spot in grid.spots {
     if game.lake.hook_of(spot) is some(end) {
-      picture.line(Point.of(end).toward(Point.of(spot), 0.25), Point.of(spot), hook_color)
-      picture.stamp(Point.of(end), hook)
+      ink = if game.lake.at(end) is :hole | :boat { winch.top_ink } else { hook_color }
+      picture.line(Point.of(end).toward(Point.of(spot), 0.25), Point.of(spot), ink)
+      picture.stamp(Point.of(end), Sprite { ..hook, top_ink: ink, bottom_ink: ink })
     }
   }
 
@@ -198,7 +199,9 @@ fn circle_tint(game: Game, spot: Spot) -> Color? {
 // The line around the disc is dashed until it's cut.
 fn draw_circle(edit picture: Canvas, shot: Shot, circle: Disc) {
   game = shot.game
-  for step, (point, rim) in canvas.outline(circle) {
+  center = Point.of(circle.center)
+  for step, (at_rest, rim) in canvas.outline(circle) {
+    point = if shot.motion is :swing(angle) { at_rest.turned(center, angle) } else { at_rest }
     if game.lake.at(rim).is_cut_through {
       picture.dot(point, if game.lake.at(rim) is :hole | :boat { water.ink } else { cut_color })
     } else if step % 6 == 0 {
@@ -206,7 +209,6 @@ fn draw_circle(edit picture: Canvas, shot: Shot, circle: Disc) {
     }
   }
 
-  center = Point.of(circle.center)
   if circle.contains(game.keeper) {
     picture.line(center, shown_at(shot, Point.of(game.keeper)), rope_color)
   }

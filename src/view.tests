@@ -128,3 +128,14 @@ test "every lake's tip fits under it" {
   index = each(0..levels.all.size)
   expect screen_after("n".repeat(index)).words().list().join(" ").contains(levels.all[index].tip)
 }
+
+// The view recovers from a panic, so only a Session shows one.
+test "any keys on any lake can be drawn" (lake: u8, choices: [u8; 12]) {
+  set_time_limit(120s)
+  keys = ["llll", "hh", "jj", "kk", "l", "1 ", "2 ", "3 ", "x", "z", "u", "r"]
+  var player = Player.new()
+  _ = player.press("n".repeat(Int(lake) % levels.all.size) + "lll")
+  for choice in choices {
+    expect player.press(keys[Int(choice) % keys.size]).contains("q quit")
+  }
+}

@@ -1,9 +1,10 @@
-// Wins the first lake in the built program, PROGRAM, on a terminal of its own, and then quits.
+// Wins every lake in the built program, PROGRAM, on a terminal of its own, and then quits.
 import exec
 import net
 import settings
 import tasks
 import extra/tui
+import /src/levels
 
 // Plays the program's output on `screen`, which is a terminal emulator, until that shows `text`.
 fn wait_for(terminal: net.Conn, edit screen: tui.Pane, text: Str) {
@@ -11,6 +12,10 @@ fn wait_for(terminal: net.Conn, edit screen: tui.Pane, text: Str) {
     output = tasks.limit_waits(10s, () => terminal.next()) catch _ { none }
     _ = screen.push(output else panic("it didn't show {text}, but {screen.frame(0).text()}"))
   }
+}
+
+fn keys_for(solution: Str) -> Text {
+  solution.replace("\n", "").replace("^", "k").replace(">", "l").replace("v", "j").replace("<", "h")
 }
 
 fn main() {
@@ -26,9 +31,14 @@ fn main() {
   :started(child) = exec.start(program, options) else panic("it didn't start")
   terminal = Exec.stream(child, :input) else panic("it has no terminal")
   var screen = tui.Pane.new(80, 24, 0)
-  wait_for(terminal, edit screen, "First Cut")
-  terminal.add("kllllllllj2 xxllllkl".bytes)
-  wait_for(terminal, edit screen, "All ashore in 1 day")
+  for level in levels.all {
+    wait_for(terminal, edit screen, level.name)
+    terminal.add(keys_for(level.solution).bytes)
+    wait_for(terminal, edit screen, "All ashore in {level.par()} day")
+    terminal.add("n".bytes)
+  }
+
+  wait_for(terminal, edit screen, "★ best 1")
   terminal.add("q".bytes)
 
   // Read to the end, since it can't end while the terminal's buffer is full.

@@ -62,10 +62,21 @@ pub fn Game.play(edit self, move: Move) {
   // Nothing can be pushed. Unless a disc turns, a load stays where it is, or goes up a winch.
   claim if move is not :turn(_) {
     every spot: Spot {
-      if (old @lake).at(spot).is_load() and (old @lake).hook_of(@keeper) != spot {
+      if (old @lake).at(spot) is :hut | :boat and (old @lake).hook_of(@keeper) != spot {
         @lake.at(spot) == (old @lake).at(spot)
       }
     }
+  }
+
+  // Ice is only ever sawn under her feet, and no cut outlasts its stake.
+  claim if move is :walk(_) {
+    every spot: Spot {
+      if @lake.at(spot) is :sawn { spot == @keeper or (old @lake).at(spot) is :sawn }
+    }
+  }
+
+  claim if succeeds and move is :plant(_) {
+    every spot: Spot { @lake.at(spot) is not :sawn }
   }
 
   // She turns a disc exactly when it's free and she's on it, and it takes her along.

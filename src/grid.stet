@@ -109,3 +109,17 @@ pub proof fn carry_is_undone(disc: Disc, spin: Spin) {
     every spot: Spot { disc.carry(disc.carry(spot, spin.opposite()), spin) == spot }
   }
 }
+
+pub proof fn carry_is_a_quarter_turn(disc: Disc, spot: Spot, spin: Spin) {
+  require disc.is_on_map()
+
+  // What's off the disc stays. What's on it keeps its distance, and goes round by a right angle.
+  claim if not disc.contains(spot) { disc.carry(spot, spin) == spot }
+  claim squared_distance(disc.carry(spot, spin), disc.center) == squared_distance(spot, disc.center)
+  claim if disc.contains(spot) {
+    squared_distance(disc.carry(spot, spin), spot) == 2 * squared_distance(spot, disc.center)
+  }
+
+  // The help says that a load keeps to squares of one color.
+  claim (disc.carry(spot, spin).x + disc.carry(spot, spin).y) % 2 == (spot.x + spot.y) % 2
+}

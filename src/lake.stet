@@ -46,6 +46,10 @@ pub fn Lake.count(self, cell: Cell) -> Int { @cells.count(other => other == cell
 
 // Where the hook of a winch at this spot lies: two cells out, on the side that faces the lake.
 pub fn Lake.hook_of(self, winch: Spot) -> Spot? {
+  claim if result is some(hook) {
+    @at(winch) is :winch and (hook.x - winch.x).abs() + (hook.y - winch.y).abs() == 2
+  }
+
   if @at(winch) is not :winch { return none }
 
   for direction in Direction.all {

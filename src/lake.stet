@@ -175,8 +175,6 @@ pub proof fn equal_by_spots(a: Lake, b: Lake) {
 proof fn equal_at(a: Lake, b: Lake, spot: Spot) {
   require every other: Spot { a.at(other) == b.at(other) }
   claim a.cells[spot.index()] == b.cells[spot.index()]
-
-  prove a.at(spot) == b.at(spot)
 }
 
 // A disc that turns once can turn four times, and that restores every cell.
@@ -188,7 +186,6 @@ pub fn four_turns_restore(lake: Lake, disc: Disc, spin: Spin) -> Bool {
   turned.turn(disc, spin)
   turned.turn(disc, spin)
   turned.turn(disc, spin)
-  prove every spot: Spot { turned.at(spot) == lake.at(spot) }
   proof equal_by_spots(turned, lake)
   turned == lake
 }

@@ -14,3 +14,16 @@
 5. The keeper never stands in open water, on a rock or inside a hut.
 6. Every lake can be won before its thaw.
 7. Any mistake can be undone.
+
+## Other rules that a player would notice
+- A disc is the cells within its rope's length of the stake, to the nearest cell, and its rim is the outermost ring of them.
+- She can't step into a hut, so a hut on the rim keeps a disc from being freed. A boat on the rim counts as cut, and so does thin ice that she's standing on.
+- The stake goes only in firm ice. It may be planted where the disc can never turn, and what's in the way is shown in red.
+- Planting the stake again costs nothing unless the last disc has turned. One disc can be turned any number of times in its day.
+- A lake lasts three days longer than its par. Starting a day after the last brings the thaw, and the lake is lost.
+- Par is the quickest solution that's known, and may not be the quickest there is. Matching it earns a star.
+- Space never steps onto thin ice or a winch. If she's on thin ice already, it may walk her off it.
+- Undo takes back a run of ordinary steps, or one press of Space, as a whole. It also takes back a restart or a change of lake, but not a best score.
+- The game doesn't say when she's stranded, or when a lake can no longer be won.
+- Every lake is open from the start. Best scores last until the program ends.
+- A key cuts any animation short. During the help or a solution, it only goes back to the game.

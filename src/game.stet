@@ -49,6 +49,7 @@ pub fn Game.new(take lake: Lake, keeper: Spot, last_day: Int) -> Game {
 pub fn Game.status(self) -> Status {
   claim (result is :won)
     == (@day <= @last_day and not @lake.cells.has(:hut) and not @lake.cells.has(:boat))
+  claim (result is :thawed) == (@day > @last_day)
 
   if @day > @last_day { return :thawed }
   if @huts.ashore == @huts.total and @boats.ashore == @boats.total { :won } else { :working }
@@ -57,6 +58,7 @@ pub fn Game.status(self) -> Status {
 // Makes the move, or fails with a Refusal.
 pub fn Game.play(edit self, move: Move) {
   claim if fails { self == old self }
+  claim if (old self).status() is not :working { fails }
   claim @huts.total == old @huts.total and @boats.total == old @boats.total
 
   // Nothing can be pushed. Unless a disc turns, a load stays where it is, or goes up a winch.
@@ -79,6 +81,13 @@ pub fn Game.play(edit self, move: Move) {
     every spot: Spot { @lake.at(spot) is not :sawn }
   }
 
+  // The stake goes into firm ice and nothing else.
+  claim if move is :plant(_) and (old self).status() is :working {
+    succeeds == ((old @lake).at(old @keeper) is :ice | :sawn)
+  }
+
+  claim if succeeds and move is :plant(radius) { is_planting(old self, self, radius) }
+
   // She turns a disc exactly when it's free and she's on it, and it takes her along.
   claim if move is :turn(_) and (old self).status() is :working {
     succeeds
@@ -94,6 +103,12 @@ pub fn Game.play(edit self, move: Move) {
 
   claim if move is :turn(_) { is_permutation(@lake.cells, old @lake.cells) }
 
+  // A day passes only when the stake is planted after a turn, and nothing puts off the thaw.
+  claim @last_day == old @last_day
+  claim if move is not :plant(_) { @day == old @day and @circle == old @circle }
+  claim if move is :walk(_) { @has_turned_today == old @has_turned_today }
+  claim if succeeds and move is :turn(_) { @has_turned_today }
+
   if @status() is not :working { fail Refusal.over }
 
   match move {
@@ -101,6 +116,18 @@ pub fn Game.play(edit self, move: Move) {
     :plant(radius) => @plant(radius)
     :turn(spin) => @turn(spin)
   }
+}
+
+// All that planting does: the circle is drawn round her, the old cut refreezes, and a night passes
+// if the last disc has turned.
+spec fn is_planting(before: Game, after: Game, radius: Radius) -> Bool {
+  after.keeper == before.keeper
+    and after.circle == Disc { center: before.keeper, radius }
+    and after.day == before.day + (if before.has_turned_today { 1 } else { 0 })
+    and not after.has_turned_today
+    and every spot: Spot {
+      after.lake.at(spot) == if before.lake.at(spot) is :sawn { :ice } else { before.lake.at(spot) }
+    }
 }
 
 // She saws each cell of the rim that she steps on. Thin ice cracks, and sinks when she leaves it.

@@ -74,9 +74,9 @@ test "a turn needs a stake, a disc clear of rock, and the keeper aboard" {
   expect play(edit game, ">>x") fails :off_disc
 }
 
-test "the stake doesn't go in on shore" {
-  var game = game_on(",.", 0, 0)
-  expect play(edit game, "1") fails :soft_ground
+test "the stake doesn't go in on shore, on a winch, in a boat or in thin ice" {
+  var game = game_on(each(",.", "W.", "B.", "=.", "x."), 0, 0)
+  expect play(edit game, each("1", "2", "3")) fails :soft_ground
 }
 
 test "a winch hauls in only what's on its hook, and a boat leaves its hole" {

@@ -70,6 +70,18 @@ pub fn Game.play(edit self, move: Move) {
     }
   }
 
+  // No move of any kind makes, moves or removes land.
+  claim every spot: Spot { @lake.land_at(spot) == (old @lake).land_at(spot) }
+
+  // Unless a disc turns, a hole stays open, and thin ice stays whole until she steps on it.
+  claim if move is not :turn(_) {
+    every spot: Spot {
+      if (old @lake).at(spot) is :hole | :thin and spot != @keeper {
+        @lake.at(spot) == (old @lake).at(spot)
+      }
+    }
+  }
+
   // Ice is only ever sawn under her feet, and no cut outlasts its stake.
   claim if move is :walk(_) {
     every spot: Spot {
@@ -79,6 +91,22 @@ pub fn Game.play(edit self, move: Move) {
 
   claim if succeeds and move is :plant(_) {
     every spot: Spot { @lake.at(spot) is not :sawn }
+  }
+
+  // She can step onto the next cell exactly when it's one that bears her, and goes no farther.
+  claim if move is :walk(direction) and (old self).status() is :working {
+    succeeds
+      == ((old @keeper).step(direction) is some(next)
+        and (old @lake).at(next) is not :hole | :rock | :hut | :forest)
+  }
+
+  claim if succeeds and move is :walk(direction) {
+    grid.lies(@keeper, 1, direction, from: old @keeper)
+  }
+
+  // A step changes only the cell that she leaves, the one that she reaches, and a winch's hook.
+  claim if succeeds and move is :walk(_) {
+    every spot: Spot { @lake.at(spot) == cell_after_step(old self, @keeper, spot) }
   }
 
   // The stake goes into firm ice and nothing else.
@@ -115,6 +143,18 @@ pub fn Game.play(edit self, move: Move) {
     :walk(direction) => @walk(direction)
     :plant(radius) => @plant(radius)
     :turn(spin) => @turn(spin)
+  }
+}
+
+// What's at `spot` once she has stepped onto `reached`.
+spec fn cell_after_step(before: Game, reached: Spot, spot: Spot) -> Cell {
+  match before.lake.at(spot) {
+    :cracked if spot == before.keeper => :hole
+    :thin if spot == reached => :cracked
+    :ice if spot == reached and before.circle is some(circle) and circle.has_on_rim(spot) => :sawn
+    :hut if before.lake.hook_of(reached) == spot => :ice
+    :boat if before.lake.hook_of(reached) == spot => :hole
+    else => before.lake.at(spot)
   }
 }
 

@@ -36,8 +36,20 @@ pub proof fn spots_are_listed() {
   claim every spot: Spot { spots[spot.index()] == spot and spots.has(spot) }
 }
 
+// Whether the spot lies this many cells from another, straight in this direction.
+pub spec fn lies(spot: Spot, cells: Int, direction: Direction, from: Spot) -> Bool {
+  match direction {
+    :north => spot.x == from.x and spot.y == from.y - cells
+    :east => spot.y == from.y and spot.x == from.x + cells
+    :south => spot.x == from.x and spot.y == from.y + cells
+    :west => spot.y == from.y and spot.x == from.x - cells
+  }
+}
+
 // The next spot in this direction, or none at the edge of the map.
 pub fn Spot.step(self, direction: Direction) -> Spot? {
+  claim every next: Spot { (result == next) == lies(next, 1, direction, from: self) }
+
   Spot.of(@x + direction.dx, @y + direction.dy)
 }
 

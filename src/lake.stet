@@ -44,6 +44,11 @@ pub fn Lake.set(edit self, spot: Spot, cell: Cell) { @cells[spot.index()] = cell
 
 pub fn Lake.count(self, cell: Cell) -> Int { @cells.count(other => other == cell) }
 
+// The kind of land that's at this spot, or none if it's a part of the lake.
+pub spec fn Lake.land_at(self, spot: Spot) -> Cell? {
+  if @at(spot) is :rock | :shore | :winch | :forest { @at(spot) } else { none }
+}
+
 // Where the hook of a winch at this spot lies: two cells out, on the side that faces the lake.
 pub fn Lake.hook_of(self, winch: Spot) -> Spot? {
   claim if result is some(hook) {

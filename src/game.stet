@@ -70,6 +70,24 @@ pub fn Game.play(edit self, move: Move) {
     }
   }
 
+  // Unless a disc turns, no load appears where there wasn't one. None ever comes back from shore.
+  claim if move is not :turn(_) {
+    every spot: Spot {
+      if @lake.at(spot) is :hut | :boat { (old @lake).at(spot) == @lake.at(spot) }
+    }
+  }
+
+  claim @huts.ashore >= old @huts.ashore and @boats.ashore >= old @boats.ashore
+
+  // A load goes ashore exactly when she steps onto the winch whose hook it's on.
+  claim if succeeds and move is :walk(_) and (old @lake).hook_of(@keeper) is some(hook) {
+    @lake.at(hook) is not :hut | :boat
+      and @huts.ashore == old @huts.ashore + (if (old @lake).at(hook) is :hut { 1 } else { 0 })
+      and @boats.ashore == old @boats.ashore + (if (old @lake).at(hook) is :boat { 1 } else { 0 })
+  } else {
+    @huts == old @huts and @boats == old @boats
+  }
+
   // No move of any kind makes, moves or removes land.
   claim every spot: Spot { @lake.land_at(spot) == (old @lake).land_at(spot) }
 
@@ -182,6 +200,7 @@ fn Game.walk(edit self, direction: Direction) {
   if cell is :thin { @lake.set(next, :cracked) }
   if cell is :ice and @circle is some(circle) and circle.has_on_rim(next) { @lake.set(next, :sawn) }
   @keeper = next
+  proof lake.hooks_depend_only_on_land(old @lake, @lake, next)
   @work_winch()
 }
 

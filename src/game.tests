@@ -86,6 +86,19 @@ test "a winch hauls in only what's on its hook, and a boat leaves its hole" {
   expect game.huts == Tally { total: 4, ashore: 1 } and game.boats == Tally { total: 2, ashore: 1 }
 }
 
+test "a winch hauls from whichever side faces the lake, but not across a rock" {
+  (drawing, hauled) = each(
+    ("##H\n##.\n#,W", 1),
+    ("\n\n#,W.H", 1),
+    ("\n\n#,W\n##~\n##H", 1),
+    ("\n\nH.W", 1),
+    ("\n\n#,WRH", 0),
+  )
+  var game = game_on(drawing, 1, 2)
+  play(edit game, "><>")
+  expect game.huts == Tally { total: 2, ashore: hauled }
+}
+
 test "the lake is won when the last load is ashore" {
   var game = Game.new(Lake.parse(",\nW.H\nW.B"), Spot { x: 0, y: 0 }, last_day: 1)
   play(edit game, "v")

@@ -55,6 +55,15 @@ pub fn Lake.hook_of(self, winch: Spot) -> Spot? {
     @at(winch) is :winch and (hook.x - winch.x).abs() + (hook.y - winch.y).abs() == 2
   }
 
+  // Every winch that faces the lake has a hook.
+  claim if @at(winch) is :winch {
+    result
+      == (@hook_toward(winch, :north)
+        else @hook_toward(winch, :east)
+        else @hook_toward(winch, :south)
+        else @hook_toward(winch, :west))
+  }
+
   if @at(winch) is not :winch { return none }
 
   for direction in Direction.all {
@@ -64,6 +73,19 @@ pub fn Lake.hook_of(self, winch: Spot) -> Spot? {
   }
 
   none
+}
+
+// The spot two cells from a winch in this direction, unless the cable would lie on land.
+spec fn Lake.hook_toward(self, winch: Spot, direction: Direction) -> Spot? {
+  near = try winch.step(direction)
+  far = try near.step(direction)
+  if @land_at(near) is none and @land_at(far) is none { far } else { none }
+}
+
+// No move changes the land, so no hook ever moves.
+pub proof fn hooks_depend_only_on_land(a: Lake, b: Lake, winch: Spot) {
+  require every spot: Spot { a.land_at(spot) == b.land_at(spot) }
+  claim a.hook_of(winch) == b.hook_of(winch)
 }
 
 pub fn Lake.refreeze(edit self) {

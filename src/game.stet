@@ -100,6 +100,9 @@ pub fn Game.play(edit self, move: Move) {
     }
   }
 
+  // Thin ice bears her once: it's never whole under her, and she never leaves it merely cracked.
+  claim if is_cracked_only_underfoot(old self) { is_cracked_only_underfoot(self) }
+
   // Ice is only ever sawn under her feet, and no cut outlasts its stake.
   claim if move is :walk(_) {
     every spot: Spot {
@@ -161,6 +164,12 @@ pub fn Game.play(edit self, move: Move) {
     :walk(direction) => @walk(direction)
     :plant(radius) => @plant(radius)
     :turn(spin) => @turn(spin)
+  }
+}
+
+spec fn is_cracked_only_underfoot(game: Game) -> Bool {
+  game.lake.at(game.keeper) is not :thin and every spot: Spot {
+    if game.lake.at(spot) is :cracked { spot == game.keeper }
   }
 }
 

@@ -100,6 +100,11 @@ pub fn Disc.has_on_rim(self, spot: Spot) -> Bool {
 }
 
 pub fn Disc.is_on_map(self) -> Bool {
+  // A disc may touch the edge of the map.
+  claim result == every direction: Direction {
+    Spot.of(@center.x + direction.dx * @radius, @center.y + direction.dy * @radius) is not none
+  }
+
   @radius <= @center.x < width - @radius and @radius <= @center.y < height - @radius
 }
 
@@ -122,6 +127,11 @@ pub proof fn carry_is_undone(disc: Disc, spin: Spin) {
   }
 }
 
+// Whether the short way round `center` is clockwise on the screen, where rows count downward.
+spec fn is_clockwise(center: Spot, from: Spot, to: Spot) -> Bool {
+  (from.x - center.x) * (to.y - center.y) > (from.y - center.y) * (to.x - center.x)
+}
+
 pub proof fn carry_is_a_quarter_turn(disc: Disc, spot: Spot, spin: Spin) {
   require disc.is_on_map()
 
@@ -130,6 +140,11 @@ pub proof fn carry_is_a_quarter_turn(disc: Disc, spot: Spot, spin: Spin) {
   claim squared_distance(disc.carry(spot, spin), disc.center) == squared_distance(spot, disc.center)
   claim if disc.contains(spot) {
     squared_distance(disc.carry(spot, spin), spot) == 2 * squared_distance(spot, disc.center)
+  }
+
+  // It goes the way that was asked for.
+  claim if disc.contains(spot) and spot != disc.center {
+    is_clockwise(disc.center, spot, disc.carry(spot, spin)) == (spin is :clockwise)
   }
 
   // The help says that a load keeps to squares of one color.

@@ -16,3 +16,10 @@ test "every winch has a hook, and she starts on shore" {
     expect (game.lake.hook_of(spot) is not none) == (game.lake.at(spot) is :winch)
   }
 }
+
+test "every lake starts with its ice whole, and lasts three days longer than its par" {
+  level = all[each(0..all.size)]
+  game = level.new_game()
+  expect game.lake.count(:sawn) == 0 and game.lake.count(:cracked) == 0
+  expect game.day == 1 and game.last_day == level.par() + 3
+}

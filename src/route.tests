@@ -1,3 +1,4 @@
+import random
 import ./helpers { game_on, lake_of, play }
 
 fn saw(edit game: Game) {
@@ -32,6 +33,49 @@ test "she doesn't keep trying to saw the shore" {
   expect game.lake == lake_of(",,,\no.o\nooo")
 }
 
+test "from thin ice she steps off, and it sinks behind her" {
+  var game = game_on(".=.\n...\n...", 1, 1)
+  play(edit game, "1^")
+  saw(edit game)
+  expect game.lake == lake_of("o~o\no.o\nooo")
+}
+
+test "she stays on thin ice if there's nothing that she can saw" {
+  var game = game_on("~=~\n~.~\n.=.", 1, 1)
+  play(edit game, "1^")
+  expect around_rim(game).is_empty()
+}
+
+test "from thin ice between two stretches of rim, she saws only the clockwise one" {
+  var game = game_on(".=.\n~.~\n~~~", 1, 1)
+  play(edit game, "1^")
+  saw(edit game)
+  expect game.lake == lake_of(".~o\n~.~\n~~~")
+}
+
+test "from a boat she saws one stretch of rim, and crosses it again for the other" {
+  var game = game_on(".B.\n~.~\n~~~", 1, 1)
+  play(edit game, "1^")
+  saw(edit game)
+  expect game.lake == lake_of("oBo\n~.~\n~~~")
+}
+
+test "from the shore she goes along it to reach the rim" {
+  var game = game_on("...~,\n...~,\n...,,", 1, 1)
+  play(edit game, "1>v>>^^")
+  saw(edit game)
+  expect game.lake == lake_of("ooo~,\no.o~,\nooo,,")
+}
+
+test "she leaves a winch, but won't cross one" {
+  var game = game_on("...#\n...W,\n...#", 1, 1)
+  play(edit game, "1>>>")
+  expect around_rim(game).is_empty()
+  play(edit game, "<")
+  saw(edit game)
+  expect game.lake == lake_of("ooo#\no.oW,\nooo#")
+}
+
 test "there's nothing to saw without a stake" { expect around_rim(game_on("...", 1, 0)).is_empty() }
 
 test "on any ice, sawing changes nothing but the cut" (
@@ -51,4 +95,52 @@ test "on any ice, sawing changes nothing but the cut" (
   var after = copy game.lake
   after.refreeze()
   expect after == before
+}
+
+// Where she could get to without stepping onto thin ice or a winch, found the slow way.
+fn within_reach(game: Game) -> List<Spot> {
+  firm = grid.spots.filter(spot => game.lake.at(spot) is :ice | :sawn | :shore | :boat)
+  var reached: List<Spot> = [game.keeper]
+  loop {
+    further = firm.filter(spot => {
+      not reached.has(spot)
+        and reached.any(near => (near.x - spot.x).abs() + (near.y - spot.y).abs() == 1)
+    })
+
+    if further.is_empty() { return reached }
+    reached.append(further)
+  }
+}
+
+test "from wherever she has wandered to, she saws just the rim that she can reach" (seed: u64) {
+  var rng = random.new(seed), pond = lake_of("")
+  others: List<lake.Cell> = [:thin, :boat, :shore, :winch, :hole, :hut, :rock]
+  for spot in grid.spots.filter(spot => spot.x < 8 and spot.y < 8) {
+    pond.set(spot, if rng.below(2) == 0 { :ice } else { others[rng.below(others.size)] })
+  }
+
+  stake = Spot { x: rng.below(8), y: rng.below(8) }
+  circle = Disc { center: stake, radius: 1 + rng.below(3) }
+  pond.set(stake, :ice)
+  var before = Game.new(pond, stake, last_day: 1)
+  before.play(:plant(circle.radius))
+
+  for _ in 0..20 {
+    before.play(:walk(Direction.all[rng.below(4)])) catch _ { continue }
+    var after = copy before
+    saw(edit after)
+
+    var expected = copy before.lake
+    for spot in within_reach(after) {
+      if circle.has_on_rim(spot) and expected.at(spot) is :ice { expected.set(spot, :sawn) }
+    }
+
+    if expected == before.lake {
+      expect after == before
+    } else if expected.at(before.keeper) is :cracked {
+      expected.set(before.keeper, :hole)
+    }
+
+    expect after.lake == expected
+  }
 }

@@ -8,10 +8,22 @@ type Trail { end: Spot, steps: List<Direction> }
 
 // The steps that saw all of the rim that she can reach safely, clockwise where there's a choice.
 pub fn around_rim(game: Game) -> List<Direction> {
+  claim end_of_firm_walk(game.lake, game.keeper, result) is not none
+
   circle = game.circle else return []
   var rehearsal = copy game, steps = List<Direction>()
   while rehearsal.status() is :working and next_cut(rehearsal, circle) is some(trail) {
-    for direction in trail.steps {
+    invariant is_as_firm(rehearsal.lake, game.lake)
+    invariant end_of_firm_walk(game.lake, game.keeper, steps) == rehearsal.keeper
+
+    spec start = rehearsal.keeper
+    proof walks_agree(rehearsal.lake, game.lake, start, trail.steps)
+    for taken, direction in trail.steps {
+      invariant is_as_firm(rehearsal.lake, game.lake)
+      invariant end_of_firm_walk(game.lake, game.keeper, steps) == rehearsal.keeper
+      invariant end_of_firm_walk(game.lake, start, trail.steps[..taken]) == rehearsal.keeper
+
+      proof walk_begins_firmly(game.lake, start, trail.steps, taken + 1)
       rehearsal.play(:walk(direction)) catch _ { panic("a trail only crosses safe ground") }
       steps.push(direction)
     }
@@ -25,11 +37,19 @@ fn is_safe(lake: Lake, spot: Spot) -> Bool { lake.at(spot) is :ice | :sawn | :sh
 
 // The shortest safe trail to ice that's still to be sawn.
 fn next_cut(game: Game, circle: Disc) -> Trail? {
+  claim if result is some(trail) { trail.is_firm(game) }
+
   var seen = Set.of([game.keeper]), trails: List<Trail> = [Trail { end: game.keeper, steps: [] }]
   while not trails.is_empty() {
+    invariant every trail in trails { trail.is_firm(game) }
+
     var longer = List<Trail>()
     for trail in trails {
+      invariant every other in longer { other.is_firm(game) }
+
       for direction in Direction.all {
+        invariant every other in longer { other.is_firm(game) }
+
         end = trail.end.step(direction) else continue
         if is_safe(game.lake, end) and not seen.has(end) {
           seen.add(end)
@@ -57,4 +77,35 @@ fn clockwise_angle(circle: Disc, from: Spot, to: Spot) -> F64 {
 
 fn bearing(circle: Disc, spot: Spot) -> F64 {
   F64(spot.y - circle.center.y).atan2(F64(spot.x - circle.center.x))
+}
+
+// Whether she can step on and off this spot without breaking or hauling anything.
+spec fn is_firm(lake: Lake, spot: Spot) -> Bool {
+  lake.at(spot) is not :thin | :cracked | :winch | :hole | :hut | :rock | :forest
+}
+
+// Where these steps lead, or none unless each of them lands on a firm spot.
+pub spec fn end_of_firm_walk(lake: Lake, start: Spot, steps: [Direction]) -> Spot? {
+  last = steps.last() else return start
+  previous = try end_of_firm_walk(lake, start, steps[..steps.size - 1])
+  end = try previous.step(last)
+  if is_firm(lake, end) { end } else { none }
+}
+
+spec fn Trail.is_firm(self, game: Game) -> Bool {
+  end_of_firm_walk(game.lake, game.keeper, @steps) == @end
+}
+
+spec fn is_as_firm(a: Lake, b: Lake) -> Bool {
+  every spot: Spot { is_firm(a, spot) == is_firm(b, spot) }
+}
+
+proof fn walks_agree(a: Lake, b: Lake, start: Spot, steps: [Direction]) {
+  require is_as_firm(a, b)
+  claim end_of_firm_walk(a, start, steps) == end_of_firm_walk(b, start, steps)
+}
+
+pub proof fn walk_begins_firmly(lake: Lake, start: Spot, steps: [Direction], count: Int) {
+  require end_of_firm_walk(lake, start, steps) is not none, 0 <= count <= steps.size
+  claim end_of_firm_walk(lake, start, steps[..count]) is not none
 }

@@ -1,3 +1,6 @@
+import random
+import ./helpers { game_on }
+
 fn App.type_moves(edit self, moves: Str) {
   for move in levels.parse_moves(moves) { @obey(:play(move)) }
 }
@@ -35,6 +38,41 @@ test "undo stops at the edge of thin ice" {
   expect app.now == at_edge
 }
 
+// Plays each run of moves, and then expects each undo to take back just one of them.
+fn App.expect_undone_singly(edit self, runs: [Str]) {
+  var seen = List<Position>()
+  for moves in runs {
+    seen.push(@now)
+    @type_moves(moves)
+  }
+
+  var undone = copy self
+  for earlier in reverse seen {
+    undone.obey(:undo)
+    expect undone.now == earlier
+  }
+}
+
+test "each step onto, along and off thin ice is undone by itself" {
+  var app = app_on("Rotten Ice")
+  app.expect_undone_singly(["^>>>>>>", ">", ">", ">", ">>"])
+  expect app.now.game.lake.count(:thin) == app.level().new_game().lake.count(:thin) - 2
+}
+
+test "hauling in a hut or a boat is undone apart from the steps around it" {
+  game = game_on(each(",\n,\nW.H\n,\n,", ",\n,\nW.B\n,\n,"), 0, 0)
+  var app = App { now: Position { level_index: 0, game } }
+  app.expect_undone_singly(["v", "v", "vv^^^^"])
+  expect app.now.game.huts.ashore + app.now.game.boats.ashore == 1
+}
+
+test "steps that follow an undo begin a new run" {
+  var app = App.new()
+  app.type_moves(">>>1")
+  app.obey(:undo)
+  app.expect_undone_singly(["^^"])
+}
+
 test "restarting and leaving a lake can be undone" {
   var app = App.new()
   app.type_moves(">>>1")
@@ -67,4 +105,60 @@ test "whatever is played can be undone, back to the start" (commands: List<Comma
   for command in commands { app.obey(command) }
   for _ in 0..=commands.size { app.obey(:undo) }
   expect app.now == App.new().now
+}
+
+// A plain model of undo, which records every change and only groups them as it takes them back.
+data Change { before: Position, is_ordinary_step: Bool, ends_run: Bool = false }
+
+fn without_cuts(position: Position) -> List<Char> {
+  position.game.lake.cells.map(cell => if cell is :sawn { '.' } else { cell.symbol })
+}
+
+fn App.obey_beside(edit self, edit model: List<Change>, command: Command) {
+  before = @now
+  @obey(command)
+  if command is not :undo {
+    is_ordinary_step = command is :play(:walk(_)) and without_cuts(@now) == without_cuts(before)
+    if @now != before { model.push(Change { before, is_ordinary_step }) }
+    return
+  }
+
+  var undone = model.pop() else Change { before, is_ordinary_step: false }
+  while undone.is_ordinary_step
+      and model.last() is some(previous)
+      and previous.is_ordinary_step
+      and not previous.ends_run {
+    undone = model.remove(model.size - 1)
+  }
+
+  expect @now == undone.before
+
+  // An undo ends a run, so later steps don't join the ones before it.
+  if not model.is_empty() { model[model.size - 1].ends_run = true }
+}
+
+test "every lake's solution is undone in the same stages as in the model" {
+  level = levels.all[each(0..levels.all.size)]
+  var app = App.new(), model = List<Change>()
+  while app.level().name != level.name { app.obey_beside(edit model, :next_lake) }
+  for move in levels.parse_moves(level.solution) { app.obey_beside(edit model, :play(move)) }
+  while not model.is_empty() { app.obey_beside(edit model, :undo) }
+}
+
+test "from any point on any lake, each undo agrees with the model" (seed: u64) {
+  var rng = random.new(seed), model = List<Change>()
+  var app = App { now: Position.start_of(rng.below(levels.all.size)) }
+  solution = levels.parse_moves(app.level().solution)
+  for move in solution[..rng.below(solution.size + 1)] { app.obey_beside(edit model, :play(move)) }
+
+  // She mostly keeps working, since a fresh start takes her away from the thin ice and the hooks.
+  common =
+    levels.parse_moves("^^>>vv<<123xz").map(move => Command.play(move)) + [:saw, :undo, :undo]
+  rare: List<Command> = [:watch, :help, :restart, :next_lake, :previous_lake]
+  for _ in 0..40 {
+    commands = if rng.below(20) == 0 { rare } else { common }
+    app.obey_beside(edit model, commands[rng.below(commands.size)])
+  }
+
+  for _ in 0..=model.size { app.obey_beside(edit model, :undo) }
 }

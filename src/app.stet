@@ -2,6 +2,7 @@
 // the screen.
 import ./film { Film, Shot }
 import ./game { Game, Move, Refusal }
+import ./grid { Spot }
 import ./levels { Level }
 import ./position { Position }
 import ./route
@@ -22,7 +23,11 @@ pub type App {
   pub readonly best_days: Map<Int, Int> = Map(),
 }
 
-pub fn App.new() -> App { App { now: Position.start_of(0) } }
+pub fn App.new() -> App {
+  claim result.has_ordinary_run()
+
+  App { now: Position.start_of(0) }
+}
 
 pub fn App.level(self) -> read Level { levels.all[@now.level_index] }
 
@@ -32,15 +37,57 @@ pub fn App.is_watching(self) -> Bool { @is_film_a_replay and @is_animating() }
 
 // Puts away the help or the film, so that the game is shown as it stands.
 pub fn App.back_to_game(edit self) {
+  claim @has_progress_of(old self)
+
   (@film, @is_film_a_replay, @is_reading_help) = (Film.of([]), false, false)
 }
 
-pub fn App.advance_film(edit self) { @film.advance() }
+pub fn App.advance_film(edit self) {
+  claim @has_progress_of(old self)
+
+  @film.advance()
+}
+
+// Whether the two differ only in what they're showing.
+spec fn App.has_progress_of(self, other: App) -> Bool {
+  identical(@now, other.now)
+    and identical(@past, other.past)
+    and @is_strolling == other.is_strolling
+    and identical(@best_days, other.best_days)
+}
 
 // What the lake looks like at this moment.
 pub fn App.shot(self) -> Shot { @film.shot() else @now.shot() }
 
 pub fn App.obey(edit self, command: Command) {
+  // Undo brings back the last position that was kept, and leaves the ones before it.
+  claim if command is :undo {
+    if (old @past).last() is some(kept) {
+      identical(@now, kept.value) and identical(@past + [kept], old @past)
+    } else {
+      identical(@now, old @now) and @past.is_empty()
+    }
+  }
+
+  // Any other command that changes the position keeps the old one, unless it adds to a run of
+  // steps.
+  claim if command is not :undo {
+    if @now == old @now or (old @is_strolling and is_ordinary_step(command, old @now, @now)) {
+      identical(@past, old @past)
+    } else {
+      identical(@past, old @past + [Frozen.of(old @now)])
+    }
+  }
+
+  claim @is_strolling
+    == if command is not :undo and @now == old @now {
+      old @is_strolling
+    } else {
+      is_ordinary_step(command, old @now, @now)
+    }
+
+  claim if (old self).has_ordinary_run() { @has_ordinary_run() }
+
   @refusal = none
   @back_to_game()
   before = @now
@@ -68,6 +115,53 @@ fn is_harmless(before: Game, after: Game) -> Bool {
     and after.lake.at(after.keeper) is not :cracked
     and before.huts == after.huts
     and before.boats == after.boats
+}
+
+// Whether all that has happened between two positions is that she has walked, and perhaps sawn.
+spec fn is_stroll_from(start: Position, end: Position) -> Bool {
+  (before, after) = (start.game, end.game)
+  end.level_index == start.level_index
+    and after.day == before.day
+    and after.circle == before.circle
+    and after.has_turned_today == before.has_turned_today
+    and after.huts == before.huts
+    and after.boats == before.boats
+    and every spot: Spot {
+      after.lake.at(spot) == before.lake.at(spot)
+        or (before.lake.at(spot) is :ice and after.lake.at(spot) is :sawn)
+    }
+}
+
+spec fn is_ordinary_step(command: Command, before: Position, after: Position) -> Bool {
+  command is :play(:walk(_))
+    and is_stroll_from(before, after)
+    and after.game.lake.at(after.game.keeper) is not :cracked
+}
+
+// Whether undoing the present run of steps, if any, would take back only walking and sawing.
+spec fn App.has_ordinary_run(self) -> Bool {
+  not @is_strolling or (@past.last() is some(start) and is_stroll_from(start.value, @now))
+}
+
+// One undo takes back any command that changed the position, and leaves the rest to be undone. It
+// goes further only for a step, to the start of the run of ordinary steps that it belongs to.
+pub fn undo_takes_back(app: App, command: Command) -> ProofOnly<Bool> {
+  proved require app.has_ordinary_run()
+  claim result
+
+  var after = copy app
+  after.obey(command)
+  if command is :undo or after.now == app.now { return proof_only(true) }
+
+  spec joins_run = app.is_strolling and is_ordinary_step(command, app.now, after.now)
+  after.obey(:undo)
+  proof_only(
+    if joins_run {
+      identical(after.past + [Frozen.of(after.now)], app.past)
+    } else {
+      identical(after.now, app.now) and identical(after.past, app.past)
+    }
+  )
 }
 
 fn App.undo(edit self) {

@@ -88,6 +88,9 @@ pub fn App.obey(edit self, command: Command) {
 
   claim if (old self).has_ordinary_run() { @has_ordinary_run() }
 
+  // Space only walks and saws, though thin ice that she starts on sinks if she leaves it.
+  claim if command is :saw { is_sawing(old @now.game, @now.game) }
+
   @refusal = none
   @back_to_game()
   before = @now
@@ -171,6 +174,15 @@ fn App.undo(edit self) {
 
 // Makes the move if it's allowed, and returns the shots that show it.
 fn App.play(edit self, move: Move) -> List<Shot> {
+  claim @now.game.last_day == old @now.game.last_day
+  claim if (old @now.game).status() is not :working {
+    @now.game == old @now.game
+  } else if move is :walk(direction)
+      and (old @now.game.keeper).step(direction) is some(next)
+      and route.is_firm(old @now.game.lake, next) {
+    @now.game.keeper == next and is_sawing(old @now.game, @now.game)
+  }
+
   shots = @now.play(move) catch refusal {
     @refusal = refusal
     return []
@@ -184,11 +196,35 @@ fn App.play(edit self, move: Move) -> List<Shot> {
   shots
 }
 
+spec fn is_sawing(before: Game, after: Game) -> Bool {
+  after.day == before.day
+    and after.huts == before.huts
+    and after.boats == before.boats
+    and every spot: Spot {
+      (was, now) = (before.lake.at(spot), after.lake.at(spot))
+      now == was
+        or (was is :ice and now is :sawn)
+        or (was is :cracked and now is :hole and spot == before.keeper)
+    }
+}
+
 fn App.saw(edit self) -> List<Shot> {
+  claim is_sawing(old @now.game, @now.game)
+
   if @now.game.circle is none { @refusal = :no_stake }
 
   var shots = List<Shot>()
-  for direction in route.around_rim(@now.game) {
+  steps = route.around_rim(@now.game)
+  spec start = @now.game
+  for taken, direction in steps {
+    invariant is_sawing(start, @now.game)
+    invariant if start.status() is :working {
+      route.end_of_firm_walk(start.lake, start.keeper, steps[..taken]) == @now.game.keeper
+    }
+
+    invariant @now.game.last_day == start.last_day
+
+    proof route.walk_begins_firmly(start.lake, start.keeper, steps, taken + 1)
     shots.push(@now.shot())
     shots.append(@play(:walk(direction)))
   }

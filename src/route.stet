@@ -80,7 +80,7 @@ fn bearing(circle: Disc, spot: Spot) -> F64 {
 }
 
 // Whether she can step on and off this spot without breaking or hauling anything.
-spec fn is_firm(lake: Lake, spot: Spot) -> Bool {
+pub spec fn is_firm(lake: Lake, spot: Spot) -> Bool {
   lake.at(spot) is not :thin | :cracked | :winch | :hole | :hut | :rock | :forest
 }
 

@@ -91,6 +91,8 @@ pub fn App.obey(edit self, command: Command) {
   // Space only walks and saws, though thin ice that she starts on sinks if she leaves it.
   claim if command is :saw { is_sawing(old @now.game, @now.game) }
 
+  claim @keeps_best_scores(old self, has_moved: command is :play(_))
+
   @refusal = none
   @back_to_game()
   before = @now
@@ -172,8 +174,23 @@ fn App.undo(edit self) {
   @is_strolling = false
 }
 
+// A winning move makes its day the lake's best, unless there's a better. Nothing else changes one.
+spec fn App.keeps_best_scores(self, before: App, has_moved: Bool) -> Bool {
+  has_won = has_moved and before.now.game.status() is :working and @now.game.status() is :won
+  every index: Int {
+    if has_won and index == @now.level_index {
+      @best_days.get(index) == min(@now.game.day, before.best_days.get(index) else @now.game.day)
+    } else {
+      @best_days.get(index) == before.best_days.get(index)
+    }
+  }
+}
+
 // Makes the move if it's allowed, and returns the shots that show it.
 fn App.play(edit self, move: Move) -> List<Shot> {
+  claim @keeps_best_scores(old self, has_moved: true)
+
+  // A step onto firm ground is always made while the game is on, and does no more than saw.
   claim @now.game.last_day == old @now.game.last_day
   claim if (old @now.game).status() is not :working {
     @now.game == old @now.game
@@ -210,6 +227,7 @@ spec fn is_sawing(before: Game, after: Game) -> Bool {
 
 fn App.saw(edit self) -> List<Shot> {
   claim is_sawing(old @now.game, @now.game)
+  claim @keeps_best_scores(old self, has_moved: false)
 
   if @now.game.circle is none { @refusal = :no_stake }
 
@@ -218,6 +236,7 @@ fn App.saw(edit self) -> List<Shot> {
   spec start = @now.game
   for taken, direction in steps {
     invariant is_sawing(start, @now.game)
+    invariant @keeps_best_scores(old self, has_moved: false)
     invariant if start.status() is :working {
       route.end_of_firm_walk(start.lake, start.keeper, steps[..taken]) == @now.game.keeper
     }

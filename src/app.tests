@@ -99,6 +99,17 @@ test "a slower win doesn't replace the best" {
   expect app.now.game.status() is :won and app.now.game.day == 2 and app.best_days.get(0) == 1
 }
 
+test "a quicker win replaces the best, and each lake has its own" {
+  var app = App.new()
+  app.type_moves(">>>1^>vv<<^^xz>v1<<<{app.level().solution}")
+  expect app.best_days == Map.of_pairs([(0, 2)])
+  app.obey(:next_lake)
+  app.type_moves(app.level().solution)
+  app.obey(:previous_lake)
+  app.type_moves(app.level().solution)
+  expect app.best_days == Map.of_pairs([(0, 1), (1, 3)])
+}
+
 test "whatever is played can be undone, back to the start" (commands: List<Command>) {
   var app = App.new()
   app.type_moves(">>>>")

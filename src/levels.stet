@@ -18,6 +18,8 @@ pub data Level {
 
 pub fn Level.par(self) -> Int { @solution.lines().size }
 
+pub fn Level.earns_star(self, days: Int) -> Bool { days <= @par() }
+
 pub fn Level.new_game(self) -> Game {
   lake = Lake.parse(@drawing) catch _ { panic("a level's drawing is valid") }
   Game.new(lake, @start, last_day: @par() + spare_days)

@@ -23,3 +23,8 @@ test "every lake starts with its ice whole, and lasts three days longer than its
   expect game.lake.count(:sawn) == 0 and game.lake.count(:cracked) == 0
   expect game.day == 1 and game.last_day == level.par() + 3
 }
+
+test "matching or beating par earns the star, and nothing slower does" {
+  (level, days_over) = (all[each(0..all.size)], each(-1..=3))
+  expect level.earns_star(level.par() + days_over) == (days_over <= 0)
+}

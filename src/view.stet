@@ -108,7 +108,7 @@ fn show_header(app: App, game: Game) {
     ui.label("{app.now.level_index + 1}/{levels.all.size} {level.name}", style: strong)
     if app.best_days.get(app.now.level_index) is some(best) {
       ui.label(
-        if best <= level.par() { "★ best {best}" } else { "best {best}" },
+        if level.earns_star(best) { "★ best {best}" } else { "best {best}" },
         style: style_of(:good),
       )
     }

@@ -58,6 +58,29 @@ test "n and p go round the lakes, and a best score is kept" {
   expect screen_after("{first_win}np").contains("★ best 1")
 }
 
+// On the first lake, this turns a disc to no purpose, and goes back to where she started.
+const wasted_day = "lll1 xzhjhhh"
+
+test "a win over par has no star, until a later win matches par" {
+  days = each(2, 3, 4)
+  var player = Player.new()
+  slow = player.press(wasted_day.repeat(days - 1) + first_win)
+  expect slow.contains("All ashore in {days} days. The old keeper took 1.")
+  expect slow.contains("best {days}") and not slow.contains("★")
+  expect player.press("r{first_win}").contains("★ best 1")
+}
+
+test "spring is only welcomed once every lake is won" {
+  var player = Player.new()
+  for index, level in levels.all {
+    for move in levels.parse_moves(level.solution) { player.app.obey(:play(move)) }
+    screen = player.press("")
+    expect screen.contains("★ best {level.par()}")
+    expect screen.contains("Every lake is cleared") == (index == levels.all.size - 1)
+    player.app.obey(:next_lake)
+  }
+}
+
 test "the thaw comes when the days run out" {
   var player = Player.new()
   _ = player.press("lllll")

@@ -57,13 +57,13 @@ const key_hints: List<(Text, Text)> = [
 // This runs again after every key or timer, so it changes the state only inside a handler.
 pub fn show(edit app: App) {
   ui.intercept_keys(event => {
-    :key(key, :plain) = event else return false
-    if app.is_watching() or app.is_reading_help {
-      app.back_to_game()
-    } else {
-      app.obey(command_for(key) else return false)
-    }
+    :key(key, modifiers) = event else return false
+    was_in_game = not app.is_watching() and not app.is_reading_help
+    app.back_to_game()
 
+    // Keys such as Ctrl-C have to work on every page.
+    if modifiers is not :plain { return false }
+    if was_in_game { app.obey(command_for(key) else return false) }
     true
   })
 

@@ -125,6 +125,19 @@ test "keys that are typed ahead do the same as keys that wait for the film" {
   expect hasty.press("") == patient.press("")
 }
 
+test "even a key that does nothing cuts an animation short, or closes the help or a solution" {
+  var player = Player.new()
+  _ = player.press("{first_stake} " + each("", "x", "?", "w"))
+  before = player.app.now
+  _ = player.press(each("a", "\r", "\x1b[1;2C"))  // The last is Shift and the right arrow.
+  expect not player.app.is_animating() and not player.app.is_reading_help
+  expect player.app.now == before
+}
+
+test "Backspace undoes as u does" {
+  expect screen_after("lll1" + each("u", "\x7f")) == screen_after("lll")
+}
+
 test "w shows a solution, and any key goes back to the game as it was" {
   var player = Player.new()
   before = player.press("lll")

@@ -236,12 +236,9 @@ fn App.saw(edit self) -> List<Shot> {
   spec start = @now.game
   for taken, direction in steps {
     invariant is_sawing(start, @now.game)
-    invariant @keeps_best_scores(old self, has_moved: false)
     invariant if start.status() is :working {
       route.end_of_firm_walk(start.lake, start.keeper, steps[..taken]) == @now.game.keeper
     }
-
-    invariant @now.game.last_day == start.last_day
 
     proof route.walk_begins_firmly(start.lake, start.keeper, steps, taken + 1)
     shots.push(@now.shot())

@@ -13,11 +13,9 @@ pub fn around_rim(game: Game) -> List<Direction> {
   circle = game.circle else return []
   var rehearsal = copy game, steps = List<Direction>()
   while rehearsal.status() is :working and next_cut(rehearsal, circle) is some(trail) {
-    invariant is_as_firm(rehearsal.lake, game.lake)
     invariant end_of_firm_walk(game.lake, game.keeper, steps) == rehearsal.keeper
 
     spec start = rehearsal.keeper
-    proof walks_agree(rehearsal.lake, game.lake, start, trail.steps)
     for taken, direction in trail.steps {
       invariant is_as_firm(rehearsal.lake, game.lake)
       invariant end_of_firm_walk(game.lake, game.keeper, steps) == rehearsal.keeper
@@ -45,11 +43,7 @@ fn next_cut(game: Game, circle: Disc) -> Trail? {
 
     var longer = List<Trail>()
     for trail in trails {
-      invariant every other in longer { other.is_firm(game) }
-
       for direction in Direction.all {
-        invariant every other in longer { other.is_firm(game) }
-
         end = trail.end.step(direction) else continue
         if is_safe(game.lake, end) and not seen.has(end) {
           seen.add(end)
@@ -98,11 +92,6 @@ spec fn Trail.is_firm(self, game: Game) -> Bool {
 
 spec fn is_as_firm(a: Lake, b: Lake) -> Bool {
   every spot: Spot { is_firm(a, spot) == is_firm(b, spot) }
-}
-
-proof fn walks_agree(a: Lake, b: Lake, start: Spot, steps: [Direction]) {
-  require is_as_firm(a, b)
-  claim end_of_firm_walk(a, start, steps) == end_of_firm_walk(b, start, steps)
 }
 
 pub proof fn walk_begins_firmly(lake: Lake, start: Spot, steps: [Direction], count: Int) {

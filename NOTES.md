@@ -22,8 +22,8 @@
 - Planting the stake again costs nothing unless the last disc has turned. One disc can be turned any number of times in its day.
 - A lake lasts three days longer than its par. Starting a day after the last brings the thaw, and the lake is lost.
 - Par is the quickest solution that's known, and may not be the quickest there is. Matching it earns a star.
-- Space never steps onto thin ice or a winch. If she's on thin ice already, it may walk her off it.
+- Space never steps onto thin ice or a winch. If she's on thin ice already, it may walk her off it. From thin ice or a winch it goes to the nearest uncut rim, and leaves any that she could only have reached by stepping off another way.
 - Undo takes back a run of ordinary steps, or one press of Space, as a whole. A step onto or off thin ice, or one that hauls in a load, is taken back by itself, and steps that follow an undo begin a new run. It also takes back a restart or a change of lake, but not a best score.
 - The game doesn't say when she's stranded, or when a lake can no longer be won.
 - Every lake is open from the start. Best scores last until the program ends.
-- A key cuts any animation short. During the help or a solution, it only goes back to the game.
+- A key cuts any animation short. During the help or a solution, it only goes back to the game, though Ctrl-C still quits.

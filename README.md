@@ -23,15 +23,24 @@ Carry each hut and boat onto a green hook, and then walk onto its winch to haul 
 ## What's proved
 These hold for any lake, and not just the eleven.
 - A disc turns only when its whole rim is cut and it holds no rock or shore. While the game is on, such a disc always turns if she's on it. Open water counts as cut.
-- A turn carries the keeper and every cell of the disc a quarter of the way round, and moves nothing else. Four quarter turns restore every cell.
-- Turning never creates or destroys ice, holes, huts or boats.
-- Nothing can be pushed. Unless a disc turns, a hut or a boat stays where it is, or is hauled in by the winch that she's standing on.
+- A turn carries the keeper and every cell of the disc a quarter of the way round, in the direction that was asked for, and moves nothing else. Four quarter turns restore every cell.
+- Turning never creates or destroys ice, holes, huts or boats, and no move changes a rock, the shore, a winch or its hook's place.
+- While the game is on, she can step onto any neighboring cell but open water, a rock, a tree or a hut, and she never stands on one of those. A step moves her one cell. It saws firm ice on the rim, cracks thin ice, sinks the cracked ice that she leaves and works a winch, and changes no other cell.
+- While the game is on, the stake goes into firm ice and nothing else. Planting it draws the circle round her, refreezes all sawn ice and changes no other cell. A day passes exactly when she plants it after a turn.
+- Nothing can be pushed. Unless a disc turns, no hut or boat appears anywhere, and each stays where it is until she steps onto the winch whose hook it's on. Then it goes ashore, and no move brings it back.
 - Every hut and boat is either on the lake or counted as ashore, and a lake is won exactly when none is left on it before the thaw.
-- Walking saws only the ice under her feet, and planting the stake refreezes all sawn ice.
-- She never stands in open water, on a rock or inside a hut, and a move that's refused changes nothing.
+- A move that's refused changes nothing, and every move is refused after a win or the thaw.
+- One undo takes back any command that changed the game, and leaves all before it to be undone. It takes back a run of steps together only if none of them touched thin ice or hauled anything in.
+- Space never steps onto thin ice or a winch, hauls nothing and costs no day. It changes a cell only by sawing it, or by leaving the thin ice that she was on.
+- A winning move makes its day that lake's best score, unless there's a better one. Nothing else changes a best score.
 
 ## What's only tested
-That every lake can be won in its par, which the tests play through the built program too. Also which way is clockwise, walking, thin ice, when a winch hauls, the count of days, the route that Space takes, undo, the keys, and all that's drawn.
+- That every lake can be won in its par, which the tests play through the built program too, and that it starts with its ice whole and three days to spare. Reading a lake from its drawing is only tested too.
+- That Space comes to an end, saws all of the rim that she can reach, and goes clockwise. The proofs would allow a Space that did nothing, so it's compared with a slow search on random lakes.
+- Which command a key gives, that a command makes the move that it names, and which lake a restart or a change of lake brings up. Undo is also compared with a plain model on all eleven lakes.
+- The star, the reason that's given for a refusal, the advice, and all that's drawn.
+
+The proofs are about calls that return, so they don't rule out a panic. It's checked at run time that a lake's drawing is valid, that she starts on a cell that bears her, and that each move of a solution that's shown is legal.
 
 ## The code
 | In src/ | What it has |

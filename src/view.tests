@@ -1,13 +1,17 @@
+import ./helpers { invisible_text }
+
 // A Session runs the view with no terminal.
 type Player { app: App, session: ui.Session }
 
 fn Player.new() -> Player { Player { app: App.new(), session: ui.Session.new((80, 24)) } }
 
-// Returns the text on the screen just after these keys are typed.
-fn Player.press(edit self, keys: Str) -> Text {
+// Returns the screen just after these keys are typed.
+fn Player.frame_after(edit self, keys: Str) -> tui.Frame {
   @session.send_keys(keys)
-  @session.render((edit provider) => with ui.View = edit provider { show(edit @app) }).text()
+  @session.render((edit provider) => with ui.View = edit provider { show(edit @app) })
 }
+
+fn Player.press(edit self, keys: Str) -> Text { @frame_after(keys).text() }
 
 // Returns the screens that follow, until nothing moves.
 fn Player.watch(edit self) -> List<Text> {
@@ -89,6 +93,11 @@ test "the thaw comes when the days run out" {
   expect player.press("1").contains("The thaw has come")
   expect player.press("u").contains("Day 4 of 4")
   expect player.press("r") == screen_after("")
+}
+
+test "all of the first screen shows on a terminal with 16 colors" {
+  var player = Player.new()
+  expect invisible_text(player.frame_after(""), :ansi16) == ""
 }
 
 test "a small terminal is told what's needed" {

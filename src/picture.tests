@@ -1,4 +1,6 @@
-import ./helpers { game_on, play }
+import colors
+import random
+import ./helpers { as_shown, game_on, invisible_text, lake_of, play }
 
 // The top left corner of the picture, in characters.
 fn corner(game: Game, columns: Int, rows: Int) -> List<Text> {
@@ -42,4 +44,33 @@ test "a turn's film starts where the hut was, and ends where it is" {
   places = film.between(before, :turn(spin), Shot { game })
     .map(shot => shown_at(shot, Point.of(hut_spot)).spot())
   expect places[0] == Spot { x: 3, y: 2 } and places[places.size - 1] == hut_spot
+}
+
+test "whatever is drawn on whatever ground, it shows in every palette" (seed: u64) {
+  var rng = random.new(seed), pond = lake_of("")
+  for spot in grid.spots {
+    pond.set(spot, if rng.below(2) == 0 { :ice } else { Cell.all[rng.below(Cell.all.size)] })
+  }
+
+  stake_spot = grid.spots[rng.below(grid.area)]
+  pond.set(stake_spot, :ice)
+  var game = Game.new(pond, stake_spot, last_day: 1)
+  game.play(:plant(1 + rng.below(3)))
+  for _ in 0..30 {
+    game.play(:walk(grid.Direction.all[rng.below(4)])) catch _ {}
+  }
+
+  if rng.below(8) == 0 { game = Game.new(game.lake, game.keeper, last_day: 0) }  // It has thawed.
+
+  old_disc = Disc { center: grid.spots[rng.below(grid.area)], radius: 3 }
+  var frame = tui.Frame.new((canvas.columns, canvas.rows))
+  draw(Shot { game, scars: canvas.outline(old_disc).map(((point, _)) => point) }).put_on(edit frame)
+  for palette in [colors.ColorSupport.ansi16, :ansi256, :true_color] {
+    expect invisible_text(frame, palette) == ""
+  }
+}
+
+test "a hook is green, as the help says, even with 16 colors" {
+  run = tui.Run { text: hook.top, style: tui.Style { color: hook.top_ink } }
+  expect as_shown([run], :ansi16)[0].style.color == :green
 }

@@ -100,6 +100,12 @@ test "all of the first screen shows on a terminal with 16 colors" {
   expect invisible_text(player.frame_after(""), :ansi16) == ""
 }
 
+test "every page, score and kind of advice shows in every palette" {
+  var player = Player.new()
+  frame = player.frame_after(each("", "?", "w", "x", first_win, wasted_day.repeat(3) + "lll1"))
+  expect invisible_text(frame, each(:ansi16, :ansi256, :true_color)) == ""
+}
+
 test "a small terminal is told what's needed" {
   var player = Player.new()
   player.session.resize(each((79, 24), (80, 23)))

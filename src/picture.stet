@@ -9,12 +9,14 @@ import ./lake { Cell }
 // A cell's background, and the eight characters of its texture.
 data Ground { paper: Color, ink: Color = :black, texture: Str = "        " }
 
-pub const forest_color: Color = :rgb(18, 44, 40)
+// A terminal with 16 colors shows each of these by its hue, or as a gray if it has little. So an
+// ink has to differ from its paper by more than a shade.
+pub const forest_color: Color = :rgb(20, 40, 38)
 
-const forest = Ground { paper: forest_color, ink: :rgb(44, 96, 74), texture: " ▟▙ ▝▜▛▘" }
+const forest = Ground { paper: forest_color, ink: :rgb(44, 98, 68), texture: " ▟▙ ▝▜▛▘" }
 const clearing = Ground { paper: forest_color }
-const shore = Ground { paper: :rgb(112, 106, 88), ink: :rgb(160, 154, 128), texture: " ,    \" " }
-const water = Ground { paper: :rgb(20, 62, 120), ink: :rgb(84, 140, 204), texture: "~~    ~~" }
+const shore = Ground { paper: :rgb(112, 106, 88), ink: :rgb(160, 156, 142), texture: " ,    \" " }
+const water = Ground { paper: :rgb(20, 62, 120), ink: :rgb(88, 144, 214), texture: "~~    ~~" }
 
 const thin_ice = Ground {
   paper: :rgb(122, 170, 206),
@@ -31,10 +33,10 @@ const dark_ice: Color = :rgb(216, 230, 241)
 const disc_color: Color = :rgb(250, 253, 255)
 const uncut_color: Color = :rgb(252, 228, 170)
 const snag_color: Color = :rgb(240, 138, 126)
-const cut_color: Color = :rgb(8, 40, 96)
-const scar_color: Color = :rgb(150, 186, 216)
-const rope_color: Color = :rgb(176, 118, 44)
-const hook_color: Color = :rgb(0, 138, 84)
+const cut_color: Color = :rgb(44, 48, 66)
+const scar_color: Color = :rgb(150, 182, 222)
+const rope_color: Color = :rgb(178, 108, 46)
+const hook_color: Color = :rgb(0, 140, 66)
 
 const hut = Sprite {
   top: "▟██▙",

@@ -14,7 +14,7 @@ const advice_rows = 2
 const rows = 1 + canvas.rows + advice_rows + 1
 
 const page = Style { color: :rgb(226, 232, 226), background: picture.forest_color }
-const muted = Style { color: :rgb(140, 168, 156) }
+const muted = Style { color: :rgb(144, 164, 156) }
 const strong = Style { color: :rgb(255, 214, 110), bold: true }
 
 table style_of(mood: Mood) -> Style {

@@ -112,6 +112,15 @@ test "a small terminal is told what's needed" {
   expect player.press("").contains("80 by 24")
 }
 
+test "q quits from a terminal that shrank during the help or a solution, as it says" {
+  var player = Player.new()
+  _ = player.press(each("?", "w"))
+  player.session.resize((70, 20))
+  expect player.press("").contains("or press q")
+  _ = player.press("q")
+  expect player.session.has_quit()
+}
+
 test "a screen of any size can be drawn" {
   var player = Player.new()
   player.session.resize((each(0, 1, 80, 81, 250), each(0, 1, 24, 25, 70)))

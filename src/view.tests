@@ -121,6 +121,22 @@ test "q quits from a terminal that shrank during the help or a solution, as it s
   expect player.session.has_quit()
 }
 
+test "no key reaches a page that the terminal is too small to show, and q always quits" {
+  var player = Player.new()
+  before = player.press(first_stake + each("", " ", "?", "w"))
+  small = each((79, 24), (80, 23))
+  for key in "hjkl123 zxurnpw?a\r".chars {
+    player.session.resize(small)
+    _ = player.press("{key}")
+    player.session.resize((80, 24))
+    expect player.press("") == before
+  }
+
+  player.session.resize(small)
+  _ = player.press("q")
+  expect player.session.has_quit()
+}
+
 test "a screen of any size can be drawn" {
   var player = Player.new()
   player.session.resize((each(0, 1, 80, 81, 250), each(0, 1, 24, 25, 70)))

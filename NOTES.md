@@ -27,3 +27,4 @@
 - The game doesn't say when she's stranded, or when a lake can no longer be won.
 - Every lake is open from the start. Best scores last until the program ends.
 - A key cuts any animation short. During the help or a solution, it only goes back to the game, though Ctrl-C still quits.
+- While the terminal is too small, q quits and no other key reaches the game, the help or a solution.

@@ -56,6 +56,24 @@ const key_hints: List<(Text, Text)> = [
 
 // This runs again after every key or timer, so it changes the state only inside a handler.
 pub fn show(edit app: App) {
+  if ui.is_pressed(:char('q')) { ui.quit() }
+  if app.is_animating() and ui.every("film", film.shot_time) { app.advance_film() }
+
+  ui.with_size((screen_columns, screen_rows) => {
+    if screen_columns < canvas.columns or screen_rows < rows {
+      ui.text("The lake needs a terminal of {canvas.columns} by {rows}. Enlarge it, or press q.")
+    } else {
+      take_keys(edit app)
+      margins = (Size((screen_columns - canvas.columns) / 2), Size((screen_rows - rows) / 2))
+      ui.column(height: :fill, padding: margins, style: page, () => {
+        if app.is_reading_help { help.show(strong) } else { show_page(app) }
+      })
+    }
+  })
+}
+
+// Gives each key to the page that's on the screen, so call this only where a page is drawn.
+fn take_keys(edit app: App) {
   ui.intercept_keys(event => {
     :key(key, modifiers) = event else return false
     was_in_game = not app.is_watching() and not app.is_reading_help
@@ -65,20 +83,6 @@ pub fn show(edit app: App) {
     if modifiers is not :plain { return false }
     if was_in_game { app.obey(command_for(key) else return false) }
     true
-  })
-
-  if ui.is_pressed(:char('q')) { ui.quit() }
-  if app.is_animating() and ui.every("film", film.shot_time) { app.advance_film() }
-
-  ui.with_size((screen_columns, screen_rows) => {
-    if screen_columns < canvas.columns or screen_rows < rows {
-      ui.text("The lake needs a terminal of {canvas.columns} by {rows}. Enlarge it, or press q.")
-    } else {
-      margins = (Size((screen_columns - canvas.columns) / 2), Size((screen_rows - rows) / 2))
-      ui.column(height: :fill, padding: margins, style: page, () => {
-        if app.is_reading_help { help.show(strong) } else { show_page(app) }
-      })
-    }
   })
 }
 

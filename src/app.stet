@@ -215,12 +215,17 @@ fn App.play(edit self, move: Move) -> List<Shot> {
 
 spec fn is_sawing(before: Game, after: Game) -> Bool {
   after.day == before.day
+    and after.circle == before.circle
+    and after.has_turned_today == before.has_turned_today
     and after.huts == before.huts
     and after.boats == before.boats
     and every spot: Spot {
       (was, now) = (before.lake.at(spot), after.lake.at(spot))
       now == was
-        or (was is :ice and now is :sawn)
+        or (was is :ice
+          and now is :sawn
+          and before.circle is some(circle)
+          and circle.has_on_rim(spot))
         or (was is :cracked and now is :hole and spot == before.keeper)
     }
 }

@@ -83,6 +83,16 @@ test "restarting and leaving a lake can be undone" {
   expect app.now == before
 }
 
+test "a restart, a change of lake and a solution each go by the lake that she's on" {
+  (index, count) = (each(0..levels.all.size), levels.all.size)
+  var app = app_on(levels.all[index].name)
+  app.type_moves(">>>1")
+  (command, lakes_on) =
+    each((Command.restart, 0), (:watch, 0), (:next_lake, 1), (Command.previous_lake, count - 1))
+  app.obey(command)
+  expect app.shot().game == levels.all[(index + lakes_on) % count].new_game()
+}
+
 test "a refused move leaves nothing to undo" {
   var app = App.new()
   app.type_moves(">>>1xx")

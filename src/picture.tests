@@ -74,3 +74,17 @@ test "a hook is green, as the help says, even with 16 colors" {
   run = tui.Run { text: hook.top, style: tui.Style { color: hook.top_ink } }
   expect as_shown([run], :ansi16)[0].style.color == :green
 }
+
+test "the ground turns with its disc" {
+  var game = game_on(".....\n.....\n...~.\n.....\n.....", 2, 2)
+  play(edit game, "2^^>>vvvv<<<<^^^^>x")
+  (before, after) = (Point { x: 3.0, y: 2.0 }, Point { x: 2.0, y: 3.0 })
+  shots = film.between(game, :turn(:clockwise), Shot { game })
+  expect ground_under(shots[0], before) == water and ground_under(shots[0], after) != water
+  expect ground_under(shots[shots.size - 1], after) == water
+}
+
+test "the thaw leaves no ice" {
+  game = Game.new(lake_of(",.="), Spot { x: 0, y: 0 }, last_day: 0)
+  expect ground_at(game, Spot { x: each(1, 2), y: 0 }) == water
+}

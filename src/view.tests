@@ -51,6 +51,17 @@ test "the advice follows a lake from its stake to its winch" {
   expect player.press("lllllkl").contains("All ashore in 1 day. The old keeper did no better.")
 }
 
+test "the advice says whether Space can finish the rim, and if not, why" {
+  expect screen_after(first_stake).contains("Walk the rim, or press Space.")
+  expect screen_after("llllll1").contains("A hut is on the rim")
+
+  // On Rotten Ice, this circle's rim crosses one cell of thin ice.
+  expect screen_after("nnnnnnkllllll1 ")
+    .contains("1 cell of the rim left to saw. She can't get there on firm ice.")
+}
+
+test "huts and boats are counted apart" { expect screen_after("p").contains("Huts 0/2  Boats 0/1") }
+
 test "the arrows walk as h, j, k and l do" {
   expect screen_after("\x1b[C\x1b[C\x1b[A\x1b[D\x1b[B") == screen_after("llkhj")
   expect screen_after("llkhj") != screen_after("")

@@ -5,6 +5,10 @@
 - **When do cuts refreeze, and when is the thaw?** Cuts refreeze when the stake is planted again. If the old disc was turned, that takes a night. Each lake thaws after a set number of days.
 - **How does thin ice differ from a hole?** It bears her once, and becomes a hole when she steps off.
 - **What are boats for?** They have to come ashore like huts. Each floats in its own hole, and she can walk across it.
+- **Should the game say when she's stranded?** It doesn't. Typing `pkkkkllllllllll` leaves her on thin ice with water all round, and the advice is still the lake's tip. It could suggest an undo when she has no move.
+- **Should the last day's warning come before other advice?** While a load is on a hook, the advice is only to haul it in, even if planting the stake would bring the thaw. The day is shown in red, and the thaw can be undone.
+- **Should q ask first, or best scores be saved?** It quits at once and the scores are lost, though it's next to `1`, `2` and `w`.
+- **Where is she at the thaw?** The picture shows the ice gone, so she's drawn in the water where she stood, despite rule 5. It could show her ashore.
 
 ## Rules that must always hold
 1. A disc turns only when its whole rim is cut and it contains no rock or shore.
@@ -26,5 +30,5 @@
 - Undo takes back a run of ordinary steps, or one press of Space, as a whole. A step onto or off thin ice, or one that hauls in a load, is taken back by itself, and steps that follow an undo begin a new run. It also takes back a restart or a change of lake, but not a best score.
 - The game doesn't say when she's stranded, or when a lake can no longer be won.
 - Every lake is open from the start. Best scores last until the program ends.
-- A key cuts any animation short. During the help or a solution, it only goes back to the game, though Ctrl-C still quits.
+- A key cuts any animation short. During the help or a solution, it only goes back to the game, though Ctrl-C still quits and Ctrl-Z suspends.
 - While the terminal is too small, q quits and no other key reaches the game, the help or a solution.

@@ -1,13 +1,8 @@
 # Notes
 
 ## Open questions about the spec
-- **How does a hut get ashore, if no disc may hold shore?** Here the shore has winches, each with a hook two cells out on the lake. When the keeper steps onto a winch, it hauls in whatever is on its hook. Hauling is never part of a turn, so four quarter turns always restore a disc.
-- **When do cuts refreeze, and when is the thaw?** Cuts refreeze when the stake is planted again. If the old disc was turned, that takes a night. Each lake thaws after a set number of days.
-- **How does thin ice differ from a hole?** It bears her once, and becomes a hole when she steps off.
-- **What are boats for?** They have to come ashore like huts. Each floats in its own hole, and she can walk across it.
 - **Should the game say when she's stranded?** It doesn't. Typing `pkkkkllllllllll` leaves her on thin ice with water all round, and the advice is still the lake's tip. It could suggest an undo when she has no move.
 - **Should the last day's warning come before other advice?** While a load is on a hook, the advice is only to haul it in, even if planting the stake would bring the thaw. The day is shown in red, and the thaw can be undone.
-- **Should q ask first, or best scores be saved?** It quits at once and the scores are lost, though it's next to `1`, `2` and `w`.
 - **Where is she at the thaw?** The picture shows the ice gone, so she's drawn in the water where she stood, despite rule 5. It could show her ashore.
 
 ## Rules that must always hold
@@ -20,15 +15,18 @@
 7. Any mistake can be undone.
 
 ## Other rules that a player would notice
+- The shore has winches, each with a hook two cells out on the lake. When the keeper steps onto a winch, it hauls in whatever is on its hook. Hauling is never part of a turn.
+- Thin ice bears her once, and becomes a hole when she steps off.
+- Boats have to come ashore like huts. Each floats in its own hole, and she can walk across it.
 - A disc is the cells within its rope's length of the stake, to the nearest cell, and its rim is the outermost ring of them.
 - She can't step into a hut, so a hut on the rim keeps a disc from being freed. A boat on the rim counts as cut, and so does thin ice that she's standing on.
 - The stake goes only in firm ice. It may be planted where the disc can never turn, and what's in the way is shown in red.
-- Planting the stake again costs nothing unless the last disc has turned. One disc can be turned any number of times in its day.
+- Cuts refreeze when the stake is planted again. That takes a night if the last disc has turned, and otherwise costs nothing. One disc can be turned any number of times in its day.
 - A lake lasts three days longer than its par. Starting a day after the last brings the thaw, and the lake is lost.
 - Par is the quickest solution that's known, and may not be the quickest there is. Matching it earns a star.
 - Space never steps onto thin ice or a winch. If she's on thin ice already, it may walk her off it. From thin ice or a winch it goes to the nearest uncut rim, and leaves any that she could only have reached by stepping off another way.
 - Undo takes back a run of ordinary steps, or one press of Space, as a whole. A step onto or off thin ice, or one that hauls in a load, is taken back by itself, and steps that follow an undo begin a new run. It also takes back a restart or a change of lake, but not a best score.
 - The game doesn't say when she's stranded, or when a lake can no longer be won.
-- Every lake is open from the start. Best scores last until the program ends.
+- Every lake is open from the start. Best scores last until the program ends, and q ends it without asking.
 - A key cuts any animation short. During the help or a solution, it only goes back to the game, though Ctrl-C still quits and Ctrl-Z suspends.
 - While the terminal is too small, q quits and no other key reaches the game, the help or a solution.

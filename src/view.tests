@@ -1,3 +1,4 @@
+import ./grid { Spot }
 import ./helpers { invisible_text }
 
 // A Session runs the view with no terminal.
@@ -12,6 +13,16 @@ fn Player.frame_after(edit self, keys: Str) -> tui.Frame {
 }
 
 fn Player.press(edit self, keys: Str) -> Text { @frame_after(keys).text() }
+
+// Returns the lines under the lake, just after these keys are typed.
+fn Player.advice_after(edit self, keys: Str) -> List<Text> {
+  screen = @press(keys)
+  screen.lines()[1 + canvas.rows..rows - 1]
+    .filter(line => not line.is_blank())
+    .map(line => "{line.trim()}")
+}
+
+fn Player.is_at(self, x: Int, y: Int) -> Bool { @app.now.game.keeper == Spot { x, y } }
 
 // Returns the screens that follow, until nothing moves.
 fn Player.watch(edit self) -> List<Text> {
@@ -58,6 +69,30 @@ test "the advice says whether Space can finish the rim, and if not, why" {
   // On Rotten Ice, this circle's rim crosses one cell of thin ice.
   expect screen_after("nnnnnnkllllll1 ")
     .contains("1 cell of the rim left to saw. She can't get there on firm ice.")
+}
+
+test "on thin ice Space does nothing, and the advice is to step off" {
+  var player = Player.new()
+  said = player.advice_after("nnnnnnkllllll1l")
+  before = player.app.now
+  expect player.is_at(8, 3)
+
+  refusal = player.advice_after(" ")
+  expect player.app.now == before
+  expect refusal == ["She's on thin ice. Step off it yourself first."]
+  expect said == ["4 cells of the rim left to saw. Step off the thin ice first."]
+
+  expect player.advice_after("u")
+    == ["5 cells of the rim left to saw. Walk the rim, or press Space."]
+  expect player.is_at(7, 3) and player.app.now.game.lake.at(Spot { x: 8, y: 3 }) is :thin
+}
+
+test "Space works again once she's off the thin ice" {
+  expect screen_after("nnnnnnkllllll1lh ").contains("The disc is free")
+}
+
+test "on thin ice with no stake, Space asks for the stake" {
+  expect screen_after("nnnnnnklllllll ").contains("Plant the stake first, with 1, 2 or 3.")
 }
 
 test "huts and boats are counted apart" { expect screen_after("p").contains("Huts 0/2  Boats 0/1") }

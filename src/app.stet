@@ -88,8 +88,13 @@ pub fn App.obey(edit self, command: Command) {
 
   claim if (old self).has_ordinary_run() { @has_ordinary_run() }
 
-  // Space only walks and saws, though thin ice that she starts on sinks if she leaves it.
+  // Space only walks and saws, so it never cracks or sinks thin ice.
   claim if command is :saw { is_sawing(old @now.game, @now.game) }
+
+  // On thin ice it does nothing at all.
+  claim if command is :saw and (old @now.game.lake).at(old @now.game.keeper) is :thin | :cracked {
+    identical(@now, old @now)
+  }
 
   claim @keeps_best_scores(old self, has_moved: command is :play(_))
 
@@ -190,14 +195,17 @@ spec fn App.keeps_best_scores(self, before: App, has_moved: Bool) -> Bool {
 fn App.play(edit self, move: Move) -> List<Shot> {
   claim @keeps_best_scores(old self, has_moved: true)
 
-  // A step onto firm ground is always made while the game is on, and does no more than saw.
+  // A step onto firm ground is always made while the game is on. Unless it's from thin ice, it does
+  // no more than saw.
   claim @now.game.last_day == old @now.game.last_day
   claim if (old @now.game).status() is not :working {
     @now.game == old @now.game
   } else if move is :walk(direction)
       and (old @now.game.keeper).step(direction) is some(next)
       and route.is_firm(old @now.game.lake, next) {
-    @now.game.keeper == next and is_sawing(old @now.game, @now.game)
+    @now.game.keeper == next
+      and ((old @now.game.lake).at(old @now.game.keeper) is :cracked
+        or is_sawing(old @now.game, @now.game))
   }
 
   shots = @now.play(move) catch refusal {
@@ -226,7 +234,6 @@ spec fn is_sawing(before: Game, after: Game) -> Bool {
           and now is :sawn
           and before.circle is some(circle)
           and circle.has_on_rim(spot))
-        or (was is :cracked and now is :hole and spot == before.keeper)
     }
 }
 

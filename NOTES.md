@@ -13,6 +13,7 @@
 5. The keeper never stands in open water, on a rock or inside a hut.
 6. Every lake can be won before its thaw.
 7. Any mistake can be undone.
+8. Space never cracks or sinks thin ice.
 
 ## Other rules that a player would notice
 - The shore has winches, each with a hook two cells out on the lake. When the keeper steps onto a winch, it hauls in whatever is on its hook. Hauling is never part of a turn.
@@ -24,7 +25,7 @@
 - Cuts refreeze when the stake is planted again. That takes a night if the last disc has turned, and otherwise costs nothing. One disc can be turned any number of times in its day.
 - A lake lasts three days longer than its par. Starting a day after the last brings the thaw, and the lake is lost.
 - Par is the quickest solution that's known, and may not be the quickest there is. Matching it earns a star.
-- Space never steps onto thin ice or a winch. If she's on thin ice already, it may walk her off it. From thin ice or a winch it goes to the nearest uncut rim, and leaves any that she could only have reached by stepping off another way.
+- Space never steps onto thin ice or a winch. While she's on thin ice it does nothing, and asks her to step off, as the advice that counts the rim does. With no stake, it asks for that first. From a winch it goes to the nearest uncut rim, and leaves any that she could only have reached by stepping off another way.
 - Undo takes back a run of ordinary steps, or one press of Space, as a whole. A step onto or off thin ice, or one that hauls in a load, is taken back by itself, and steps that follow an undo begin a new run. It also takes back a restart or a change of lake, but not a best score.
 - The game doesn't say when she's stranded, or when a lake can no longer be won.
 - Every lake is open from the start. Best scores last until the program ends, and q ends it without asking.

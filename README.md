@@ -11,7 +11,7 @@ It needs a UTF-8 terminal of at least 80 by 24, and looks best with 256 colors o
 |-|-|
 | arrows, or `h` `j` `k` `l` | Walk. She saws each cell of the rim that she steps on |
 | `1` `2` `3` | Plant the stake where she stands, with a rope of that length |
-| Space | Saw all of the rim that she can reach on firm ice |
+| Space | Saw all of the rim that she can reach on firm ice. If she's on thin ice, step off it first |
 | `z` `x` | Give the disc under her a quarter turn, counterclockwise or clockwise |
 | `u` `r` | Undo, or restart the lake |
 | `n` `p` | Go to the next lake, or the previous one |
@@ -31,7 +31,7 @@ These hold for any lake, and not just the eleven.
 - Every hut and boat is either on the lake or counted as ashore, and a lake is won exactly when none is left on it before the thaw.
 - A move that's refused changes nothing, and every move is refused after a win or the thaw.
 - One undo takes back any command that changed the game, and leaves all before it to be undone. It takes back a run of steps together only if none of them touched thin ice or hauled anything in.
-- Space never steps onto thin ice or a winch, hauls nothing, leaves the stake where it is and costs no day. It changes a cell only by sawing the rim, or by leaving the thin ice that she was on.
+- Space never steps onto thin ice or a winch, hauls nothing, leaves the stake where it is and costs no day. It changes a cell only by sawing the rim, so it never cracks or sinks thin ice. While she's on thin ice, it changes nothing.
 - A winning move makes its day that lake's best score, unless there's a better one. Nothing else changes a best score.
 
 ## What's only tested

@@ -76,7 +76,9 @@ fn on_circle(game: Game, circle: Disc) -> Advice {
 
   if uncut.is_empty() { return on_free_disc(game) }
 
-  how = if route.around_rim(game).is_empty() {
+  how = if game.is_on_thin_ice() {
+    "Step off the thin ice first."
+  } else if route.around_rim(game).is_empty() {
     "She can't get there on firm ice."
   } else {
     "Walk the rim, or press Space."

@@ -239,9 +239,14 @@ spec fn is_sawing(before: Game, after: Game) -> Bool {
 
 fn App.saw(edit self) -> List<Shot> {
   claim is_sawing(old @now.game, @now.game)
+  claim if (old @now.game).is_on_thin_ice() { identical(@now, old @now) }
   claim @keeps_best_scores(old self, has_moved: false)
 
-  if @now.game.circle is none { @refusal = :no_stake }
+  if @now.game.circle is none {
+    @refusal = :no_stake
+  } else if @now.game.is_on_thin_ice() {
+    @refusal = :on_thin_ice
+  }
 
   var shots = List<Shot>()
   steps = route.around_rim(@now.game)

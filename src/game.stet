@@ -10,6 +10,7 @@ pub table Refusal | message: Str {
   no_way          | "There's no way through."
   soft_ground     | "The stake only holds in firm ice."
   no_stake        | "Plant the stake first, with 1, 2 or 3."
+  on_thin_ice     | "She's on thin ice. Step off it yourself first."
   aground         | "There's rock or shore in this circle, so it can never turn."
   uncut           | "The disc won't turn until its whole rim is cut."
   off_disc        | "Step onto the disc to turn it."
@@ -54,6 +55,8 @@ pub fn Game.status(self) -> Status {
   if @day > @last_day { return :thawed }
   if @huts.ashore == @huts.total and @boats.ashore == @boats.total { :won } else { :working }
 }
+
+pub fn Game.is_on_thin_ice(self) -> Bool { @lake.at(@keeper) is :thin | :cracked }
 
 // Makes the move, or fails with a Refusal.
 pub fn Game.play(edit self, move: Move) {

@@ -9,8 +9,11 @@ type Trail { end: Spot, steps: List<Direction> }
 // The steps that saw all of the rim that she can reach safely, clockwise where there's a choice.
 pub fn around_rim(game: Game) -> List<Direction> {
   claim end_of_firm_walk(game.lake, game.keeper, result) is not none
+  claim if game.is_on_thin_ice() { result.is_empty() }
 
   circle = game.circle else return []
+  if game.is_on_thin_ice() { return [] }  // Any step would sink it.
+
   var rehearsal = copy game, steps = List<Direction>()
   while rehearsal.status() is :working and next_cut(rehearsal, circle) is some(trail) {
     invariant end_of_firm_walk(game.lake, game.keeper, steps) == rehearsal.keeper

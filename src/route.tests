@@ -33,24 +33,17 @@ test "she doesn't keep trying to saw the shore" {
   expect game.lake == lake_of(",,,\no.o\nooo")
 }
 
-test "from thin ice she steps off, and it sinks behind her" {
-  var game = game_on(".=.\n...\n...", 1, 1)
-  play(edit game, "1^")
-  saw(edit game)
-  expect game.lake == lake_of("o~o\no.o\nooo")
-}
-
-test "she stays on thin ice if there's nothing that she can saw" {
-  var game = game_on("~=~\n~.~\n.=.", 1, 1)
+test "she stays on thin ice, whether or not there's rim that she could saw" {
+  var game = game_on(each(".=.\n...\n...", "~=~\n~.~\n.=.", ".=.\n~.~\n~~~"), 1, 1)
   play(edit game, "1^")
   expect around_rim(game).is_empty()
 }
 
-test "from thin ice between two stretches of rim, she saws only the clockwise one" {
-  var game = game_on(".=.\n~.~\n~~~", 1, 1)
+test "from a winch between two stretches of rim, she saws only the clockwise one" {
+  var game = game_on(".W.\n~.~\n~~~", 1, 1)
   play(edit game, "1^")
   saw(edit game)
-  expect game.lake == lake_of(".~o\n~.~\n~~~")
+  expect game.lake == lake_of(".Wo\n~.~\n~~~")
 }
 
 test "from a boat she saws one stretch of rim, and crosses it again for the other" {
@@ -97,8 +90,11 @@ test "on any ice, sawing changes nothing but the cut" (
   expect after == before
 }
 
-// Where she could get to without stepping onto thin ice or a winch, found the slow way.
+// Where she could get to without stepping onto a winch, or onto or off thin ice, found the slow
+// way.
 fn within_reach(game: Game) -> List<Spot> {
+  if game.lake.at(game.keeper) is :cracked { return [game.keeper] }
+
   firm = grid.spots.filter(spot => game.lake.at(spot) is :ice | :sawn | :shore | :boat)
   var reached: List<Spot> = [game.keeper]
   loop {
@@ -135,12 +131,7 @@ test "from wherever she has wandered to, she saws just the rim that she can reac
       if circle.has_on_rim(spot) and expected.at(spot) is :ice { expected.set(spot, :sawn) }
     }
 
-    if expected == before.lake {
-      expect after == before
-    } else if expected.at(before.keeper) is :cracked {
-      expected.set(before.keeper, :hole)
-    }
-
+    if expected == before.lake { expect after == before }
     expect after.lake == expected
   }
 }

@@ -141,6 +141,29 @@ test "the thaw comes when the days run out" {
   expect player.press("r") == screen_after("")
 }
 
+// On the first lake, this frees a disc around the hut on the last day.
+const last_disc = "klllj1 xhk1 xhk1 xhkklllllj2 "
+const last_day_warning = "This is the last day. Plant the stake again, and the thaw comes."
+
+test "the last day's warning stays, under a load on the hook or a refusal, until she wins" {
+  var player = Player.new()
+  expect player.advice_after(last_disc) == ["The disc is free. Turn it with z or x."]
+  expect player.press("").contains("Day 4 of 4")
+  expect player.advice_after("xx")
+    == ["It's on the hook. Walk onto the winch to haul it in.", last_day_warning]
+  expect player.advice_after("klll")
+    == ["The hut won't budge. Nothing here can be pushed.", last_day_warning]
+  expect player.advice_after("jlllk")
+    == ["All ashore in 4 days. The old keeper took 1.", "Press n for the next lake."]
+}
+
+test "the last day's warning stands alone otherwise, and isn't shown over a solution" {
+  var player = Player.new()
+  expect player.advice_after("{last_disc}x") == [last_day_warning]
+  expect player.advice_after("w")
+    == ["This is how the old keeper did it. Press any key to go back."]
+}
+
 test "all of the first screen shows on a terminal with 16 colors" {
   var player = Player.new()
   expect invisible_text(player.frame_after(""), :ansi16) == ""

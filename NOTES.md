@@ -2,7 +2,6 @@
 
 ## Open questions about the spec
 - **Should the game say when she's stranded?** It doesn't. Typing `pkkkkllllllllll` leaves her on thin ice with water all round, and the advice is still the lake's tip. It could suggest an undo when she has no move.
-- **Should the last day's warning come before other advice?** While a load is on a hook, the advice is only to haul it in, even if planting the stake would bring the thaw. The day is shown in red, and the thaw can be undone.
 - **Where is she at the thaw?** The picture shows the ice gone, so she's drawn in the water where she stood, despite rule 5. It could show her ashore.
 
 ## Rules that must always hold
@@ -24,6 +23,7 @@
 - The stake goes only in firm ice. It may be planted where the disc can never turn, and what's in the way is shown in red.
 - Cuts refreeze when the stake is planted again. That takes a night if the last disc has turned, and otherwise costs nothing. One disc can be turned any number of times in its day.
 - A lake lasts three days longer than its par. Starting a day after the last brings the thaw, and the lake is lost.
+- Once a disc has turned on the last day, the advice warns that planting will bring the thaw, even while she's somewhere that the stake won't go in. A refusal, or else a load on a hook, goes on the line above it in its own color, and other advice gives way. It isn't shown after a win or over a solution.
 - Par is the quickest solution that's known, and may not be the quickest there is. Matching it earns a star.
 - Space never steps onto thin ice or a winch. While she's on thin ice it does nothing, and asks her to step off, as the advice that counts the rim does. With no stake, it asks for that first. From a winch it goes to the nearest uncut rim, and leaves any that she could only have reached by stepping off another way.
 - Undo takes back a run of ordinary steps, or one press of Space, as a whole. A step onto or off thin ice, or one that hauls in a load, is taken back by itself, and steps that follow an undo begin a new run. It also takes back a restart or a change of lake, but not a best score.

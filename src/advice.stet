@@ -1,4 +1,4 @@
-// The line under the lake, which says what can be done next.
+// The lines under the lake, which say what can be done next.
 import ./app { App }
 import ./game { Game }
 import ./grid { Disc }
@@ -8,28 +8,49 @@ import ./route
 pub type Mood = plain | good | bad
 pub data Advice { text: Text, mood: Mood = :plain }
 
-pub fn for_app(app: App) -> Advice {
+const last_day_warning = Advice {
+  text: "This is the last day. Plant the stake again, and the thaw comes.",
+  mood: :bad,
+}
+
+// Each piece of advice starts a new line.
+pub fn for_app(app: App) -> List<Advice> {
   if app.is_watching() {
-    return Advice { text: "This is how the old keeper did it. Press any key to go back." }
+    return [Advice { text: "This is how the old keeper did it. Press any key to go back." }]
   }
 
   game = app.now.game
   match game.status() {
-    :won => return Advice { text: praise(app), mood: :good }
-    :thawed => return Advice {
-      text: "The thaw has come, and the ice is gone.\nPress u to undo, or r to start again.",
-      mood: :bad,
-    }
+    :won => return [Advice { text: praise(app), mood: :good }]
+    :thawed => return [
+      Advice {
+        text: "The thaw has come, and the ice is gone.\nPress u to undo, or r to start again.",
+        mood: :bad,
+      },
+    ]
     :working => {}
   }
 
+  if game.day == game.last_day and game.has_turned_today {
+    return if news(app) is some(first) { [first, last_day_warning] } else { [last_day_warning] }
+  }
+
+  [news(app) else next_job(app)]
+}
+
+// What she needs to hear before anything else. It fits on one line.
+fn news(app: App) -> Advice? {
   if app.refusal is some(refusal) { return Advice { text: refusal.message, mood: :bad } }
-  if has_load_on_hook(game) {
+  if has_load_on_hook(app.now.game) {
     return Advice { text: "It's on the hook. Walk onto the winch to haul it in.", mood: :good }
   }
 
-  if game.circle is some(circle) {
-    on_circle(game, circle)
+  none
+}
+
+fn next_job(app: App) -> Advice {
+  if app.now.game.circle is some(circle) {
+    on_circle(app.now.game, circle)
   } else {
     Advice { text: app.level().tip }
   }
@@ -90,13 +111,6 @@ fn on_circle(game: Game, circle: Disc) -> Advice {
 fn on_free_disc(game: Game) -> Advice {
   if not game.has_turned_today {
     return Advice { text: "The disc is free. Turn it with z or x.", mood: :good }
-  }
-
-  if game.day == game.last_day {
-    return Advice {
-      text: "This is the last day. Plant the stake again, and the thaw comes.",
-      mood: :bad,
-    }
   }
 
   Advice { text: "Turn it as often as you like, or plant the stake again to start a new day." }

@@ -1,7 +1,9 @@
 import random
 import ./app { Command }
 
-fn lines_for(app: App) -> List<Text> { for_app(app).text.lines().map(line => "{line}") }
+fn lines_for(app: App) -> List<Text> {
+  for_app(app).flat_map(said => said.text.lines().map(line => "{line}"))
+}
 
 fn moves_of(written: Str) -> List<Command> {
   levels.parse_moves(written).map(move => Command.play(move))

@@ -91,12 +91,10 @@ fn show_page(app: App) {
   show_header(app, shot.game)
   ui.canvas(height: :fixed(canvas.rows), (edit frame) => picture.draw(shot).put_on(edit frame))
 
-  said = advice.for_app(app)
-  ui.column(
-    height: :fixed(advice_rows),
-    padding: (1, 0),
-    () => ui.text(said.text, style: style_of(said.mood)),
-  )
+  ui.column(height: :fixed(advice_rows), padding: (1, 0), () => {
+    for said in advice.for_app(app) { ui.text(said.text, style: style_of(said.mood)) }
+  })
+
   ui.styled_text(
     key_hints.flat_map(((keys, action)) => [
       Run { text: " {keys}", style: strong },

@@ -22,6 +22,12 @@ fn Player.advice_after(edit self, keys: Str) -> List<Text> {
     .map(line => "{line.trim()}")
 }
 
+// The color of the first letter on this line of the advice.
+fn Player.advice_color(edit self, line: Int) -> tui.Color? {
+  runs = @frame_after("").runs()
+  runs[1 + canvas.rows + line].first_where(run => not run.text.is_blank())?.style.color
+}
+
 fn Player.is_at(self, x: Int, y: Int) -> Bool { @app.now.game.keeper == Spot { x, y } }
 
 // Returns the screens that follow, until nothing moves.
@@ -162,6 +168,17 @@ test "the last day's warning stands alone otherwise, and isn't shown over a solu
   expect player.advice_after("{last_disc}x") == [last_day_warning]
   expect player.advice_after("w")
     == ["This is how the old keeper did it. Press any key to go back."]
+}
+
+test "a load on the hook is still good news, above a warning in its own color" {
+  var player = Player.new()
+  _ = player.press("{last_disc}xx")
+  expect player.advice_color(0) == style_of(:good).color
+  expect player.advice_color(1) == style_of(:bad).color
+}
+
+test "every refusal leaves a line for the last day's warning" {
+  expect each(game.Refusal.all).message.char_count() <= canvas.columns - 2
 }
 
 test "all of the first screen shows on a terminal with 16 colors" {

@@ -181,6 +181,41 @@ test "every refusal leaves a line for the last day's warning" {
   expect each(game.Refusal.all).message.char_count() <= canvas.columns - 2
 }
 
+// On Break-Up, this leaves her on thin ice with water all round.
+const dead_end = "pkkkkllllllllll"
+const stranded = "She's stranded. Press u to undo, or r to start again."
+
+test "the advice says when she's stranded, whatever key is refused, until she undoes it" {
+  var player = Player.new()
+  expect player.advice_after(dead_end) == [stranded] and player.is_at(10, 2)
+  expect player.advice_color(0) == style_of(:bad).color
+  for key in "l1x ".chars { expect player.advice_after("{key}") == [stranded] }
+  expect player.advice_after("u") == [player.app.level().tip] and player.is_at(9, 2)
+}
+
+test "a solution that she watches while stranded has its own caption" {
+  var player = Player.new()
+  expect player.advice_after("{dead_end}w")
+    == ["This is how the old keeper did it. Press any key to go back."]
+  expect player.advice_after("u") == [stranded]
+}
+
+test "she isn't stranded while she can turn a disc" {
+  var player = Player.new()
+  expect player.advice_after("pklkklllllll2hhkjjljkkkkljll")
+    == ["The disc is free. Turn it with z or x."]
+  expect player.is_at(10, 2)
+  _ = player.press("x")
+  expect player.is_at(9, 5)
+}
+
+test "she isn't stranded while she can plant the stake" {
+  var player = Player.new()
+  expect player.advice_after("nnnnllllj1hkljjhllz1jhhhkkllzz1")
+    == ["3 cells of the rim left to saw. She can't get there on firm ice."]
+  expect player.is_at(8, 5)
+}
+
 test "all of the first screen shows on a terminal with 16 colors" {
   var player = Player.new()
   expect invisible_text(player.frame_after(""), :ansi16) == ""

@@ -13,8 +13,20 @@ const last_day_warning = Advice {
   mood: :bad,
 }
 
+const stranded = Advice {
+  text: "She's stranded. Press u to undo, or r to start again.",
+  mood: :bad,
+}
+
 // Each piece of advice starts a new line.
 pub fn for_app(app: App) -> List<Advice> {
+  // In play, it says that she's stranded exactly when she has no move, and then says nothing else.
+  claim result.has(stranded)
+    == (not app.is_watching()
+      and app.now.game.status() is :working
+      and not app.now.game.has_way_on())
+  claim if result.has(stranded) { result == [stranded] }
+
   if app.is_watching() {
     return [Advice { text: "This is how the old keeper did it. Press any key to go back." }]
   }

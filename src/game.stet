@@ -170,6 +170,17 @@ pub fn Game.play(edit self, move: Move) {
   }
 }
 
+// Whether there's a cell to step onto, ice to plant the stake in, or a free disc under her.
+pub spec fn Game.has_way_on(self) -> Bool {
+  can_step = any direction: Direction {
+    @keeper.step(direction) is some(next) and @lake.at(next) is not :hole | :rock | :hut | :forest
+  }
+
+  can_step
+    or @lake.at(@keeper) is :ice | :sawn
+    or (@circle is some(disc) and lake.is_free(@lake, disc) and disc.contains(@keeper))
+}
+
 spec fn is_cracked_only_underfoot(game: Game) -> Bool {
   game.lake.at(game.keeper) is not :thin and every spot: Spot {
     if game.lake.at(spot) is :cracked { spot == game.keeper }

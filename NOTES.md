@@ -1,7 +1,6 @@
 # Notes
 
 ## Open questions about the spec
-- **Should the game say when she's stranded?** It doesn't. Typing `pkkkkllllllllll` leaves her on thin ice with water all round, and the advice is still the lake's tip. It could suggest an undo when she has no move.
 - **Where is she at the thaw?** The picture shows the ice gone, so she's drawn in the water where she stood, despite rule 5. It could show her ashore.
 
 ## Rules that must always hold
@@ -13,6 +12,7 @@
 6. Every lake can be won before its thaw.
 7. Any mistake can be undone.
 8. Space never cracks or sinks thin ice.
+9. In play, the game says that she's stranded exactly when she has no move.
 
 ## Other rules that a player would notice
 - The shore has winches, each with a hook two cells out on the lake. When the keeper steps onto a winch, it hauls in whatever is on its hook. Hauling is never part of a turn.
@@ -23,11 +23,11 @@
 - The stake goes only in firm ice. It may be planted where the disc can never turn, and what's in the way is shown in red.
 - Cuts refreeze when the stake is planted again. That takes a night if the last disc has turned, and otherwise costs nothing. One disc can be turned any number of times in its day.
 - A lake lasts three days longer than its par. Starting a day after the last brings the thaw, and the lake is lost.
-- Once a disc has turned on the last day, the advice warns that planting will bring the thaw, even while she's somewhere that the stake won't go in. A refusal, or else a load on a hook, goes on the line above it in its own color, and other advice gives way. It isn't shown after a win or over a solution.
+- Once a disc has turned on the last day, the advice warns that planting will bring the thaw, even while she's somewhere that the stake won't go in. A refusal, or else a load on a hook, goes on the line above it in its own color, and other advice gives way. It isn't shown after a win, while she's stranded or over a solution.
 - Par is the quickest solution that's known, and may not be the quickest there is. Matching it earns a star.
 - Space never steps onto thin ice or a winch. While she's on thin ice it does nothing, and asks her to step off, as the advice that counts the rim does. With no stake, it asks for that first. From a winch it goes to the nearest uncut rim, and leaves any that she could only have reached by stepping off another way.
 - Undo takes back a run of ordinary steps, or one press of Space, as a whole. A step onto or off thin ice, or one that hauls in a load, is taken back by itself, and steps that follow an undo begin a new run. It also takes back a restart or a change of lake, but not a best score.
-- The game doesn't say when she's stranded, or when a lake can no longer be won.
+- She's stranded when the lake is neither won nor thawed, and every step, planting and turn would be refused. Any move that's allowed counts, however useless. The advice then says only that, even when a key is refused. A solution that's being watched isn't play, and keeps its own caption.
 - Every lake is open from the start. Best scores last until the program ends, and q ends it without asking.
 - A key cuts any animation short. During the help or a solution, it only goes back to the game, though Ctrl-C still quits and Ctrl-Z suspends.
 - While the terminal is too small, q quits and no other key reaches the game, the help or a solution.

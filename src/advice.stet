@@ -43,6 +43,7 @@ pub fn for_app(app: App) -> List<Advice> {
     :working => {}
   }
 
+  if game.is_stranded() { return [stranded] }
   if game.day == game.last_day and game.has_turned_today {
     return if news(app) is some(first) { [first, last_day_warning] } else { [last_day_warning] }
   }

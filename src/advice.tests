@@ -37,6 +37,12 @@ fn late_play(seed: u64) -> List<App> {
   states
 }
 
+// Whether the game is on, and every key for a move is refused.
+fn is_stuck(app: App) -> Bool {
+  app.now.game.status() is :working
+    and moves_of("^>v<123xz").all(command => after(app, [command]).refusal is not none)
+}
+
 test "the thaw never comes unannounced, and the warning is never a false alarm" (seed: u64) {
   for app in late_play(seed) {
     (game, lines) = (app.now.game, lines_for(app))
@@ -47,7 +53,10 @@ test "the thaw never comes unannounced, and the warning is never a false alarm" 
 
     // It also stays while she's somewhere that the stake won't go in.
     expect is_warned
-      == (game.status() is :working and game.day == game.last_day and game.has_turned_today)
+      == (game.status() is :working
+        and game.day == game.last_day
+        and game.has_turned_today
+        and not is_stuck(app))
 
     if is_warned and app.refusal is some(refusal) { expect lines[0] == refusal.message }
     expect lines.size <= 2

@@ -170,6 +170,23 @@ pub fn Game.play(edit self, move: Move) {
   }
 }
 
+// Whether the game is still on, but every move would be refused.
+pub fn Game.is_stranded(self) -> Bool {
+  claim result == (@status() is :working and not @has_way_on())
+  claim result == (@status() is :working and every move: Move { not @allows(move) })
+
+  @status() is :working
+    and not Direction.all.any(direction => @allows(:walk(direction)))
+    and not @allows(:plant(1))  // The rope's length makes no difference.
+    and not Spin.all.any(spin => @allows(:turn(spin)))
+}
+
+fn Game.allows(self, move: Move) -> Bool {
+  var trial = copy self
+  trial.play(move) catch _ { return false }
+  true
+}
+
 // Whether there's a cell to step onto, ice to plant the stake in, or a free disc under her.
 pub spec fn Game.has_way_on(self) -> Bool {
   can_step = any direction: Direction {

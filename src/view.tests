@@ -193,6 +193,12 @@ test "the advice says when she's stranded, whatever key is refused, until she un
   expect player.advice_after("u") == [player.app.level().tip] and player.is_at(9, 2)
 }
 
+test "being stranded outranks the last day's warning" {
+  var player = Player.new()
+  expect player.advice_after("p{wasted_day.repeat(8)}kkkklllllllll") == [last_day_warning]
+  expect player.advice_after("l") == [stranded]
+}
+
 test "a solution that she watches while stranded has its own caption" {
   var player = Player.new()
   expect player.advice_after("{dead_end}w")

@@ -28,6 +28,12 @@ fn Player.advice_color(edit self, line: Int) -> tui.Color? {
   runs[1 + canvas.rows + line].first_where(run => not run.text.is_blank())?.style.color
 }
 
+// The two rows of characters that are drawn on a cell of the lake.
+fn cell_on(screen: Str, x: Int, y: Int) -> List<Text> {
+  screen.lines()[1 + 2 * y..3 + 2 * y]
+    .map(line => line.pad_end(80).char_list()[4 * x..4 * x + 4].map(char => "{char}").join(""))
+}
+
 fn Player.is_at(self, x: Int, y: Int) -> Bool { @app.now.game.keeper == Spot { x, y } }
 
 // Returns the screens that follow, until nothing moves.
@@ -220,6 +226,31 @@ test "she isn't stranded while she can plant the stake" {
   expect player.advice_after("nnnnllllj1hkljjhllz1jhhhkkllzz1")
     == ["3 cells of the rim left to saw. She can't get there on firm ice."]
   expect player.is_at(8, 5)
+}
+
+const her_coat = "/▛▜\\"
+
+test "at the thaw she's drawn on the nearest shore with no stake, and undo puts her back" {
+  var player = Player.new()
+  screen = player.press("klllj1 xhk1 xhk1 xhk1 xhk1")
+  expect screen.contains("The thaw has come") and player.is_at(7, 5)
+  expect cell_on(screen, 5, 3)[1] == her_coat and screen.count(her_coat) == 1
+
+  // The stake and the whole of its circle are plain water.
+  for x in 6..=8 {
+    for y in 4..=6 { expect cell_on(screen, x, y) == ["~~  ", "  ~~"] }
+  }
+
+  expect player.advice_after("u") == [last_day_warning]
+  undone = player.press("")
+  expect undone.contains("Day 4 of 4") and cell_on(undone, 7, 5)[1] == her_coat
+}
+
+test "of two cells of shore in a row that are as near, she's drawn on the left one" {
+  var player = Player.new()
+  screen = player.press("{last_disc}xx1")
+  expect screen.contains("The thaw has come") and player.is_at(10, 6)
+  expect cell_on(screen, 8, 8)[1] == her_coat and screen.count(her_coat) == 1
 }
 
 test "all of the first screen shows on a terminal with 16 colors" {

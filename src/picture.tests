@@ -46,8 +46,9 @@ test "a turn's film starts where the hut was, and ends where it is" {
   expect places[0] == Spot { x: 3, y: 2 } and places[places.size - 1] == hut_spot
 }
 
-test "whatever is drawn on whatever ground, it shows in every palette" (seed: u64) {
-  var rng = random.new(seed), pond = lake_of("")
+// A lake with every kind of cell, where she has planted the stake and then wandered.
+fn random_game(edit rng: random.Rng) -> Game {
+  var pond = lake_of("")
   for spot in grid.spots {
     pond.set(spot, if rng.below(2) == 0 { :ice } else { Cell.all[rng.below(Cell.all.size)] })
   }
@@ -60,11 +61,22 @@ test "whatever is drawn on whatever ground, it shows in every palette" (seed: u6
     game.play(:walk(grid.Direction.all[rng.below(4)])) catch _ {}
   }
 
+  game
+}
+
+fn frame_of(shot: Shot) -> tui.Frame {
+  var frame = tui.Frame.new((canvas.columns, canvas.rows))
+  draw(shot).put_on(edit frame)
+  frame
+}
+
+test "whatever is drawn on whatever ground, it shows in every palette" (seed: u64) {
+  var rng = random.new(seed)
+  var game = random_game(edit rng)
   if rng.below(8) == 0 { game = Game.new(game.lake, game.keeper, last_day: 0) }  // It has thawed.
 
   old_disc = Disc { center: grid.spots[rng.below(grid.area)], radius: 3 }
-  var frame = tui.Frame.new((canvas.columns, canvas.rows))
-  draw(Shot { game, scars: canvas.outline(old_disc).map(((point, _)) => point) }).put_on(edit frame)
+  frame = frame_of(Shot { game, scars: canvas.outline(old_disc).map(((point, _)) => point) })
   for palette in [colors.ColorSupport.ansi16, :ansi256, :true_color] {
     expect invisible_text(frame, palette) == ""
   }
@@ -87,4 +99,55 @@ test "the ground turns with its disc" {
 test "the thaw leaves no ice" {
   game = Game.new(lake_of(",.="), Spot { x: 0, y: 0 }, last_day: 0)
   expect ground_at(game, Spot { x: each(1, 2), y: 0 }) == water
+}
+
+// She works a small disc where she stands, and plants the stake again after the last day.
+fn thaw_on(take pond: lake.Lake, center: Spot, radius: grid.Radius) -> Game {
+  pond.set(Spot { x: 19, y: 0 }, :shore)  // Every real lake has some.
+  for spot in grid.spots.filter(spot => Disc { center, radius: 1 }.contains(spot)) {
+    pond.set(spot, :ice)
+  }
+
+  var game = Game.new(pond, center, last_day: 1)
+  play(edit game, "1^>vv<<^^xz>v{radius}")
+  expect game.status() is :thawed
+  game
+}
+
+// A spot with room for that disc, clear of the last column.
+fn inner_spot(edit rng: random.Rng) -> Spot {
+  Spot { x: 1 + rng.below(grid.width - 3), y: 1 + rng.below(grid.height - 2) }
+}
+
+test "at rest she's drawn once, and never in open water" (seed: u64) {
+  var rng = random.new(seed)
+  working = random_game(edit rng)
+  for game in [working, thaw_on(working.lake, inner_spot(edit rng), 1 + rng.below(3))] {
+    frame = frame_of(Shot { game })
+    expect frame.text().count(keeper.bottom) + frame.text().count(keeper_aboard.top) == 1
+
+    // Unless she's in a boat, the last character of her coat shows what she's standing on.
+    coats = frame.runs().flat_map(row => row.filter(run => run.text.contains("▜\\")))
+    expect coats.size == frame.text().count(keeper.bottom)
+    expect coats.all(run => run.style.background != water.paper)
+  }
+}
+
+test "the thaw looks as if she had stayed on the nearest shore, and planted no stake" (seed: u64) {
+  var rng = random.new(seed), pond = lake_of("")
+
+  // Shore is scarce, so that the nearest is often far off, or behind a winch.
+  others: List<Cell> = [:ice, :thin, :hole, :hut, :boat, :rock, :forest, :winch]
+  for spot in grid.spots {
+    pond.set(spot, if rng.below(20) == 0 { :shore } else { others[rng.below(others.size)] })
+  }
+
+  game = thaw_on(pond, inner_spot(edit rng), 1 + rng.below(3))
+
+  // The sort is stable, so cells that tie stay in reading order.
+  shores = grid.spots
+    .filter(spot => game.lake.at(spot) is :shore)
+    .sorted_by(spot => (spot.x - game.keeper.x).pow(2) + (spot.y - game.keeper.y).pow(2))
+  ashore = Game.new(game.lake, shores[0], last_day: 0)
+  expect frame_of(Shot { game }).runs() == frame_of(Shot { game: ashore }).runs()
 }

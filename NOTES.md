@@ -1,7 +1,7 @@
 # Notes
 
 ## Open questions about the spec
-- **Where is she at the thaw?** The picture shows the ice gone, so she's drawn in the water where she stood, despite rule 5. It could show her ashore.
+None.
 
 ## Rules that must always hold
 1. A disc turns only when its whole rim is cut and it contains no rock or shore.
@@ -13,6 +13,7 @@
 7. Any mistake can be undone.
 8. Space never cracks or sinks thin ice.
 9. In play, the game says that she's stranded exactly when she has no move.
+10. At rest, she's never shown in open water.
 
 ## Other rules that a player would notice
 - The shore has winches, each with a hook two cells out on the lake. When the keeper steps onto a winch, it hauls in whatever is on its hook. Hauling is never part of a turn.
@@ -23,6 +24,7 @@
 - The stake goes only in firm ice. It may be planted where the disc can never turn, and what's in the way is shown in red.
 - Cuts refreeze when the stake is planted again. That takes a night if the last disc has turned, and otherwise costs nothing. One disc can be turned any number of times in its day.
 - A lake lasts three days longer than its par. Starting a day after the last brings the thaw, and the lake is lost.
+- At the thaw she's drawn on the nearest cell of plain shore, not a winch, by straight-line distance from where she stood. A tie goes to the topmost, and then the leftmost. No stake, rope or circle is drawn, and undo shows her back where she stood.
 - Once a disc has turned on the last day, the advice warns that planting will bring the thaw, even while she's somewhere that the stake won't go in. A refusal, or else a load on a hook, goes on the line above it in its own color, and other advice gives way. It isn't shown after a win, while she's stranded or over a solution.
 - Par is the quickest solution that's known, and may not be the quickest there is. Matching it earns a star.
 - Space never steps onto thin ice or a winch. While she's on thin ice it does nothing, and asks her to step off, as the advice that counts the rim does. With no stake, it asks for that first. From a winch it goes to the nearest uncut rim, and leaves any that she could only have reached by stepping off another way.

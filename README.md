@@ -35,13 +35,14 @@ These hold for any lake, and not just the eleven.
 - One undo takes back any command that changed the game, and leaves all before it to be undone. It takes back a run of steps together only if none of them touched thin ice or hauled anything in.
 - Space never steps onto thin ice or a winch, hauls nothing, leaves the stake where it is and costs no day. It changes a cell only by sawing the rim, so it never cracks or sinks thin ice. While she's on thin ice, it changes nothing.
 - In play, the advice is that she's stranded exactly when the game is on and every step, planting and turn would be refused, and then it says nothing else. Putting the advice on the screen is only tested.
+- The cell that's picked for her at the thaw is the nearest plain shore, and of those that tie, the topmost and then the leftmost. Drawing her there is only tested.
 - A winning move makes its day that lake's best score, unless there's a better one. Nothing else changes a best score.
 
 ## What's only tested
 - That every lake can be won in its par, which the tests play through the built program too, and that it starts with its ice whole and three days to spare. Reading a lake from its drawing is only tested too.
 - That Space comes to an end, saws all of the rim that she can reach, and goes clockwise. The proofs would allow a Space that did nothing, so it's compared with a slow search on random lakes.
 - Which command a key gives, that a command makes the move that it names, and which lake a restart or a change of lake brings up. Undo is also compared with a plain model on all eleven lakes.
-- The star, the reason that's given for a refusal, the rest of the advice, and all that's drawn. The last day's warning is checked in random play on all eleven lakes. Nothing at rest is drawn in its background's color, even with only 16 colors.
+- The star, the reason that's given for a refusal, the rest of the advice, and all that's drawn. The last day's warning is tested in random play on all eleven lakes. Pictures of random lakes test that at rest she's never shown in open water, and that nothing is drawn in its background's color, even with only 16 colors.
 
 The proofs are about calls that return, so they don't rule out a panic. It's checked at run time that a lake's drawing is valid, that she starts on a cell that bears her, and that each move of a solution that's shown is legal.
 

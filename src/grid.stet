@@ -79,7 +79,7 @@ fn Disc.ring(self, spot: Spot) -> Int {
 }
 
 // The square of the distance between two spots.
-spec fn squared_distance(a: Spot, b: Spot) -> Int {
+pub spec fn squared_distance(a: Spot, b: Spot) -> Int {
   (a.x - b.x) * (a.x - b.x) + (a.y - b.y) * (a.y - b.y)
 }
 

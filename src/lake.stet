@@ -49,6 +49,26 @@ pub spec fn Lake.land_at(self, spot: Spot) -> Cell? {
   if @at(spot) is :rock | :shore | :winch | :forest { @at(spot) } else { none }
 }
 
+// The cell of plain shore that's nearest in a straight line, or none if the lake has no shore.
+pub fn Lake.nearest_shore(self, from: Spot) -> Spot? {
+  claim if result is some(nearest) { @at(nearest) is :shore }
+  claim every spot: Spot {
+    if @at(spot) is :shore { result is some(nearest) and is_as_near(nearest, spot, from) }
+  }
+
+  proof grid.spots_are_listed()
+  grid.spots.filter(spot => @at(spot) is :shore).min_by(spot => {
+    (across, down) = (spot.x - from.x, spot.y - from.y)
+    (across * across + down * down, spot.y, spot.x)
+  })
+}
+
+// Whether `a` is at least as near as `b`. A tie goes to the topmost, and then to the leftmost.
+spec fn is_as_near(a: Spot, b: Spot, from: Spot) -> Bool {
+  (to_a, to_b) = (grid.squared_distance(a, from), grid.squared_distance(b, from))
+  to_a < to_b or (to_a == to_b and a.index() <= b.index())
+}
+
 // Where the hook of a winch at this spot lies: two cells out, on the side that faces the lake.
 pub fn Lake.hook_of(self, winch: Spot) -> Spot? {
   claim if result is some(hook) {

@@ -116,7 +116,7 @@ pub fn draw(shot: Shot) -> Canvas {
     }
   }
 
-  if game.circle is some(circle) { draw_circle(edit picture, shot, circle) }
+  if shown_circle(game) is some(circle) { draw_circle(edit picture, shot, circle) }
 
   for spot in grid.spots {
     if game.lake.hook_of(spot) is some(end) {
@@ -136,8 +136,21 @@ pub fn draw(shot: Shot) -> Canvas {
     picture.stamp(place, sprite)
   }
 
-  picture.stamp(shown_at(shot, Point.of(game.keeper)), keeper_on(game.lake.at(game.keeper)))
+  if shown_keeper(game) is some(spot) {
+    picture.stamp(shown_at(shot, Point.of(spot)), keeper_on(game.lake.at(spot)))
+  }
+
   picture
+}
+
+// The thaw takes the ice from under her, so she's shown ashore.
+fn shown_keeper(game: Game) -> Spot? {
+  if game.status() is :thawed { game.lake.nearest_shore(game.keeper) } else { game.keeper }
+}
+
+// The stake and its circle go with the ice.
+fn shown_circle(game: Game) -> Disc? {
+  if game.status() is :thawed { none } else { game.circle }
 }
 
 // Where a point of the map is drawn, which is somewhere else if it's on a disc in mid-turn.
@@ -189,7 +202,7 @@ fn ground_at(game: Game, spot: Spot) -> Ground {
 
 // Shows the disc, what's left to saw, and what would hold it however much she sawed.
 fn circle_tint(game: Game, spot: Spot) -> Color? {
-  circle = try game.circle
+  circle = try shown_circle(game)
   if not circle.contains(spot) { return none }
 
   cell = game.lake.at(spot)

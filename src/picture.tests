@@ -124,9 +124,11 @@ test "at rest she's drawn once, and never in open water" (seed: u64) {
   working = random_game(edit rng)
   for game in [working, thaw_on(working.lake, inner_spot(edit rng), 1 + rng.below(3))] {
     frame = frame_of(Shot { game })
-    expect frame.text().count(keeper.bottom) + frame.text().count(keeper_aboard.top) == 1
+    is_aboard = game.lake.at(game.keeper) is :boat
+    expect frame.text().count(keeper.bottom) == if is_aboard { 0 } else { 1 }
+    if is_aboard { expect frame.text().count(keeper_aboard.top) == 1 }
 
-    // Unless she's in a boat, the last character of her coat shows what she's standing on.
+    // The color behind her coat is that of whatever she's standing on.
     coats = frame.runs().flat_map(row => row.filter(run => run.text.contains("▜\\")))
     expect coats.size == frame.text().count(keeper.bottom)
     expect coats.all(run => run.style.background != water.paper)

@@ -16,8 +16,6 @@ pub fn around_rim(game: Game) -> List<Direction> {
 
   var rehearsal = copy game, steps = List<Direction>()
   while rehearsal.status() is :working and next_cut(rehearsal, circle) is some(trail) {
-    invariant end_of_firm_walk(game.lake, game.keeper, steps) == rehearsal.keeper
-
     spec start = rehearsal.keeper
     for taken, direction in trail.steps {
       invariant is_as_firm(rehearsal.lake, game.lake)

@@ -14,6 +14,9 @@ None.
 8. Space never cracks or sinks thin ice.
 9. In play, the game says that she's stranded exactly when she has no move.
 10. At rest, she's never shown in open water.
+11. She comes back to exactly what she left, and any mistake that she could have undone then, she can undo now.
+12. Whatever has happened to the logbook, the game never opens on a position that the rules couldn't reach.
+13. Nothing that she does on one lake changes another, and no best score gets worse.
 
 ## Other rules that a player would notice
 - The shore has winches, each with a hook two cells out on the lake. When the keeper steps onto a winch, it hauls in whatever is on its hook. Hauling is never part of a turn.
@@ -28,8 +31,18 @@ None.
 - Once a disc has turned on the last day, the advice warns that planting will bring the thaw, even while she's somewhere that the stake won't go in. A refusal, or else a load on a hook, goes on the line above it in its own color, and other advice gives way. It isn't shown after a win, while she's stranded or over a solution.
 - Par is the quickest solution that's known, and may not be the quickest there is. Matching it earns a star.
 - Space never steps onto thin ice or a winch. While she's on thin ice it does nothing, and asks her to step off, as the advice that counts the rim does. With no stake, it asks for that first. From a winch it goes to the nearest uncut rim, and leaves any that she could only have reached by stepping off another way.
-- Undo takes back a run of ordinary steps, or one press of Space, as a whole. A step onto or off thin ice, or one that hauls in a load, is taken back by itself, and steps that follow an undo begin a new run. It also takes back a restart or a change of lake, but not a best score.
+- Undo takes back a run of ordinary steps, or one press of Space, as a whole. A step onto or off thin ice, or one that hauls in a load, is taken back by itself, and steps that follow an undo begin a new run. It also takes back a restart, but not a change of lake or a best score.
+- Each lake waits as she left it, even if won or thawed, with its own undo history. Steps begin a new run when she comes back, from another lake or by reopening the game. Picking the lake that she's on from the list isn't leaving it.
 - She's stranded when the lake is neither won nor thawed, and every step, planting and turn would be refused. Any move that's allowed counts, however useless. The advice then says only that, even when a key is refused. A solution that's being watched isn't play, and keeps its own caption.
-- Every lake is open from the start. Best scores last until the program ends, and q ends it without asking.
+- Every lake is open from the start, and q ends the program without asking.
+- The list gives each lake's state as "won", "thawed" or "day N", or as nothing if it stands as at its start, even with something to undo. A lake is cleared once it has a best score. The mark starts on the present lake and wraps round, and any key that doesn't move it or pick its lake only goes back.
 - A key cuts any animation short. During the help or a solution, it only goes back to the game, though Ctrl-C still quits and Ctrl-Z suspends.
-- While the terminal is too small, q quits and no other key reaches the game, the help or a solution.
+- While the terminal is too small, q quits and no other key reaches the game, the help, the list or a solution.
+- The game opens on the lake where she stopped, with every lake's position, old cuts, best score and undo history, but no refusal, animation or open page. A solution that she watched is never recorded.
+- Quitting, Ctrl-C, a request to terminate and closing the terminal lose nothing. A kill or a power cut loses the last second's play at most, and never spoils the logbook. With 10,000 things to undo, the game opens within a second and keys don't lag.
+- The game touches nothing outside the logbook's folder, except to create it.
+- "Not saved" shows on every page while there's nowhere to save or the last save failed. In the line of keys, it takes the place of the hint for walking. The game saves as it opens, and tries a failed save again at the next change and as it ends.
+- A logbook that can't be opened, or that's damaged and can't be set aside, is left alone. She plays afresh, with "Not saved" throughout.
+- A damaged logbook is kept unchanged under a new name that replaces nothing, and the advice says so until the first key. One whose end is missing counts as damaged.
+- A game that's started while another is running opens from the logbook, never writes it or sets it aside, and shows "Not saved" throughout.
+- If the folder is removed during play, or couldn't be made at first, the next save makes it. That save never replaces a logbook that this game didn't open or write.

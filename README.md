@@ -13,8 +13,8 @@ It needs a UTF-8 terminal of at least 80 by 24, and looks best with 256 colors o
 | `1` `2` `3` | Plant the stake where she stands, with a rope of that length |
 | Space | Saw all of the rim that she can reach on firm ice. If she's on thin ice, step off it first |
 | `z` `x` | Give the disc under her a quarter turn, counterclockwise or clockwise |
-| `u` `r` | Undo, or restart the lake |
-| `n` `p` | Go to the next lake, or the previous one |
+| `u` `r` | Undo, or restart the lake. Each lake has its own undo history |
+| `n` `p` | Go to the next lake, or the previous one. Each waits as she left it |
 | `w` | Watch a solution |
 | `?` `q` | Help, or quit |
 

@@ -82,7 +82,7 @@ fn praise(app: App) -> Text {
   onward = if app.best_days.size == levels.all.size {
     "Every lake is cleared. Let the spring come."
   } else {
-    "Press n for the next lake."
+    "Press n for the next lake, or r to play this one again."
   }
 
   "All ashore in {days.with_noun("day", "days")}. {verdict}\n{onward}"

@@ -3,6 +3,7 @@
 import ./film { Film, Shot }
 import ./game { Game, Move, Refusal }
 import ./grid { Spot }
+import ./history { History }
 import ./levels { Level }
 import ./position { Position }
 import ./route
@@ -12,6 +13,8 @@ pub type Command = play(Move) | saw | undo | watch | help | restart | next_lake 
 pub type App {
   pub readonly now: Position,
   past: List<Frozen<Position>> = [],
+  // The other lakes that she has been to, by their indexes.
+  waiting: Map<Int, History> = Map(),
   // Whether the last change was a harmless step. A run of those is undone as one.
   is_strolling: Bool = false,
   film: Film = Film.of([]),
@@ -30,6 +33,11 @@ pub fn App.new() -> App {
 }
 
 pub fn App.level(self) -> read Level { levels.all[@now.level_index] }
+
+pub fn App.history_of(self, level_index: Int) -> History {
+  if level_index == @now.level_index { return History { now: @now, past: @past } }
+  @waiting.get(level_index) else History.new(level_index)
+}
 
 pub fn App.is_animating(self) -> Bool { @film.shot() is not none }
 
@@ -52,6 +60,7 @@ pub fn App.advance_film(edit self) {
 spec fn App.has_progress_of(self, other: App) -> Bool {
   identical(@now, other.now)
     and identical(@past, other.past)
+    and identical(@waiting, other.waiting)
     and @is_strolling == other.is_strolling
     and identical(@best_days, other.best_days)
 }
@@ -69,9 +78,9 @@ pub fn App.obey(edit self, command: Command) {
     }
   }
 
-  // Any other command that changes the position keeps the old one, unless it adds to a run of
-  // steps.
-  claim if command is not :undo {
+  // Any other command that changes this lake's position keeps the old one, unless it adds to a run
+  // of steps.
+  claim if command is not :undo and not leaves_lake(command) {
     if @now == old @now or (old @is_strolling and is_ordinary_step(command, old @now, @now)) {
       identical(@past, old @past)
     } else {
@@ -107,9 +116,9 @@ pub fn App.obey(edit self, command: Command) {
     :undo => return @undo()
     :watch => (@film, @is_film_a_replay) = (Film.of(position.replay_of(@now.level_index)), true)
     :help => @is_reading_help = true
-    :restart => @go_by(0)
-    :next_lake => @go_by(1)
-    :previous_lake => @go_by(-1)
+    :restart => @now = Position.start_of(@now.level_index)
+    :next_lake => return @go_to(levels.index_after(@now.level_index, 1))
+    :previous_lake => return @go_to(levels.index_after(@now.level_index, -1))
   }
 
   if @now == before { return }
@@ -118,6 +127,8 @@ pub fn App.obey(edit self, command: Command) {
   if not (is_stroll and @is_strolling) { @past.push(Frozen.of(before)) }
   @is_strolling = is_stroll
 }
+
+spec fn leaves_lake(command: Command) -> Bool { command is :next_lake | :previous_lake }
 
 // Whether a step neither touched thin ice nor hauled anything in.
 fn is_harmless(before: Game, after: Game) -> Bool {
@@ -153,10 +164,10 @@ spec fn App.has_ordinary_run(self) -> Bool {
   not @is_strolling or (@past.last() is some(start) and is_stroll_from(start.value, @now))
 }
 
-// One undo takes back any command that changed the position, and leaves the rest to be undone. It
-// goes further only for a step, to the start of the run of ordinary steps that it belongs to.
+// One undo takes back any command that changed a lake's position, and leaves the rest to be undone.
+// It goes further only for a step, to the start of the run of ordinary steps that it belongs to.
 pub fn undo_takes_back(app: App, command: Command) -> ProofOnly<Bool> {
-  proved require app.has_ordinary_run()
+  proved require app.has_ordinary_run() and not leaves_lake(command)
   claim result
 
   var after = copy app
@@ -265,7 +276,11 @@ fn App.saw(edit self) -> List<Shot> {
   shots
 }
 
-// Starts the lake that's this many after the present one. The first follows the last.
-fn App.go_by(edit self, lakes: Int) {
-  @now = Position.start_of((@now.level_index + lakes).floor_mod(levels.all.size))
+// Leaves this lake waiting, and takes up another where she left it.
+fn App.go_to(edit self, level_index: Int) {
+  if level_index == @now.level_index { return }
+
+  next = @waiting.swap_remove(level_index) else History.new(level_index)
+  @waiting[@now.level_index] = History { now: @now, past: @past }
+  (@now, @past, @is_strolling) = (next.now, next.past, false)
 }

@@ -73,14 +73,37 @@ test "steps that follow an undo begin a new run" {
   app.expect_undone_singly(["^^"])
 }
 
-test "restarting and leaving a lake can be undone" {
+test "restarting a lake can be undone" {
   var app = App.new()
   app.type_moves(">>>1")
   before = app.now
-  app.obey(each(:restart, :next_lake, :previous_lake))
+  app.obey(:restart)
   expect app.now.game == app.level().new_game()
   app.obey(:undo)
   expect app.now == before
+}
+
+test "a lake waits as she left it, even if won or thawed, whatever she does on another" {
+  var app = App.new()
+  app.type_moves(each(">>>1", app.level().solution, ">>>1^>vv<<^^xz>v<<<".repeat(4) + ">>>1"))
+  left = app.history_of(0)
+  (away, back) = each((Command.next_lake, Command.previous_lake), (:previous_lake, :next_lake))
+  app.obey(away)
+  app.type_moves(">>>1")
+  for command in [Command.restart, :undo, :undo, :undo, :undo] { app.obey(command) }
+  expect app.now.level_index != 0 and app.now.game == app.level().new_game()
+
+  app.obey(back)
+  expect app.now == left.now and app.past == left.past
+}
+
+test "steps after she comes back begin a new run" {
+  var app = App.new()
+  app.type_moves(">>>")
+  app.obey(:next_lake)
+  app.type_moves(each("", ">>"))
+  app.obey(:previous_lake)
+  app.expect_undone_singly([">>"])
 }
 
 test "a restart, a change of lake and a solution each go by the lake that she's on" {
@@ -116,6 +139,7 @@ test "a quicker win replaces the best, and each lake has its own" {
   app.obey(:next_lake)
   app.type_moves(app.level().solution)
   app.obey(:previous_lake)
+  app.obey(:restart)
   app.type_moves(app.level().solution)
   expect app.best_days == Map.of_pairs([(0, 1), (1, 3)])
 }
@@ -124,8 +148,11 @@ test "whatever is played can be undone, back to the start" (commands: List<Comma
   var app = App.new()
   app.type_moves(">>>>")
   for command in commands { app.obey(command) }
-  for _ in 0..=commands.size { app.obey(:undo) }
-  expect app.now == App.new().now
+  for _ in levels.all {
+    for _ in 0..=commands.size { app.obey(:undo) }
+    expect app.now == Position.start_of(app.now.level_index)
+    app.obey(:next_lake)
+  }
 }
 
 // A plain model of undo, which records every change and only groups them as it takes them back.
@@ -135,9 +162,20 @@ fn without_cuts(position: Position) -> List<Char> {
   position.game.lake.cells.map(cell => if cell is :sawn { '.' } else { cell.symbol })
 }
 
-fn App.obey_beside(edit self, edit model: List<Change>, command: Command) {
+// Each lake's changes, and where she left it.
+data Model { changes: Map<Int, List<Change>> = Map(), left: Map<Int, Position> = Map() }
+
+fn App.obey_beside(edit self, edit whole: Model, command: Command) {
   before = @now
   @obey(command)
+  edit model = whole.changes.get_or_insert(before.level_index, [])
+  if command is :next_lake | :previous_lake {
+    if not model.is_empty() { model[model.size - 1].ends_run = true }
+    whole.left[before.level_index] = before
+    expect @now == (whole.left.get(@now.level_index) else Position.start_of(@now.level_index))
+    return
+  }
+
   if command is not :undo {
     is_ordinary_step = command is :play(:walk(_)) and without_cuts(@now) == without_cuts(before)
     if @now != before { model.push(Change { before, is_ordinary_step }) }
@@ -158,16 +196,24 @@ fn App.obey_beside(edit self, edit model: List<Change>, command: Command) {
   if not model.is_empty() { model[model.size - 1].ends_run = true }
 }
 
+fn App.undo_all_beside(edit self, edit model: Model) {
+  for _ in levels.all {
+    count = model.changes.get(@now.level_index)?.size else 0
+    for _ in 0..=count { @obey_beside(edit model, :undo) }
+    @obey_beside(edit model, :next_lake)
+  }
+}
+
 test "every lake's solution is undone in the same stages as in the model" {
   level = levels.all[each(0..levels.all.size)]
-  var app = App.new(), model = List<Change>()
+  var app = App.new(), model = Model {}
   while app.level().name != level.name { app.obey_beside(edit model, :next_lake) }
   for move in levels.parse_moves(level.solution) { app.obey_beside(edit model, :play(move)) }
-  while not model.is_empty() { app.obey_beside(edit model, :undo) }
+  app.undo_all_beside(edit model)
 }
 
 test "from any point on any lake, each undo agrees with the model" (seed: u64) {
-  var rng = random.new(seed), model = List<Change>()
+  var rng = random.new(seed), model = Model {}
   var app = App { now: Position.start_of(rng.below(levels.all.size)) }
   solution = levels.parse_moves(app.level().solution)
   for move in solution[..rng.below(solution.size + 1)] { app.obey_beside(edit model, :play(move)) }
@@ -181,5 +227,5 @@ test "from any point on any lake, each undo agrees with the model" (seed: u64) {
     app.obey_beside(edit model, commands[rng.below(commands.size)])
   }
 
-  for _ in 0..=model.size { app.obey_beside(edit model, :undo) }
+  app.undo_all_beside(edit model)
 }

@@ -25,6 +25,9 @@ pub fn Level.new_game(self) -> Game {
   Game.new(lake, @start, last_day: @par() + spare_days)
 }
 
+// The index of the lake that's this many after another. The first follows the last.
+pub fn index_after(index: Int, lakes: Int) -> Int { (index + lakes).floor_mod(all.size) }
+
 // Reads moves that are written as the arrows ^ > v <, a rope's length, or x and z for turns.
 pub fn parse_moves(written: Str) -> List<Move> {
   written.char_list().filter(symbol => symbol != '\n').map(symbol => move_for(symbol))

@@ -120,6 +120,15 @@ test "n and p go round the lakes, and a best score is kept" {
   expect screen_after("{first_win}np").contains("★ best 1")
 }
 
+test "each lake waits as she left it, and has its own undo history" {
+  var player = Player.new()
+  expect player.press("lllnllp").contains("First Cut") and player.is_at(7, 5)
+  expect player.press("lu").contains("First Cut") and player.is_at(7, 5)
+  expect player.press("u") == screen_after("") and player.is_at(4, 5)
+  expect player.press("u") == screen_after("")
+  expect player.press("n").contains("Overlap") and player.is_at(3, 5)
+}
+
 // On the first lake, this turns a disc to no purpose, and goes back to where she started.
 const wasted_day = "lll1 xzhjhhh"
 
@@ -165,8 +174,10 @@ test "the last day's warning stays, under a load on the hook or a refusal, until
     == ["It's on the hook. Walk onto the winch to haul it in.", last_day_warning]
   expect player.advice_after("klll")
     == ["The hut won't budge. Nothing here can be pushed.", last_day_warning]
-  expect player.advice_after("jlllk")
-    == ["All ashore in 4 days. The old keeper took 1.", "Press n for the next lake."]
+  expect player.advice_after("jlllk") == [
+    "All ashore in 4 days. The old keeper took 1.",
+    "Press n for the next lake, or r to play this one again.",
+  ]
 }
 
 test "the last day's warning stands alone otherwise, and isn't shown over a solution" {

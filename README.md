@@ -15,6 +15,7 @@ It needs a UTF-8 terminal of at least 80 by 24, and looks best with 256 colors o
 | `z` `x` | Give the disc under her a quarter turn, counterclockwise or clockwise |
 | `u` `r` | Undo, or restart the lake. Each lake has its own undo history |
 | `n` `p` | Go to the next lake, or the previous one. Each waits as she left it |
+| `m` | List the lakes, with their scores. Up and down, or `k` and `j`, move the mark, and Enter or Space goes to its lake |
 | `w` | Watch a solution |
 | `?` `q` | Help, or quit |
 

@@ -8,7 +8,17 @@ import ./levels { Level }
 import ./position { Position }
 import ./route
 
-pub type Command = play(Move) | saw | undo | watch | help | restart | next_lake | previous_lake
+pub type Command =
+  | play(Move)
+  | saw
+  | undo
+  | watch
+  | help
+  | list
+  | restart
+  | next_lake
+  | previous_lake
+  | go_to(levels.Index)
 
 pub type App {
   pub readonly now: Position,
@@ -20,6 +30,8 @@ pub type App {
   film: Film = Film.of([]),
   is_film_a_replay: Bool = false,
   pub readonly is_reading_help: Bool = false,
+  // The lake that's marked in the list, while that's open.
+  pub readonly marked: levels.Index? = none,
   // Why the last command did nothing.
   pub readonly refusal: Refusal? = none,
   // The fewest days that each lake has been won in, by its index.
@@ -39,15 +51,29 @@ pub fn App.history_of(self, level_index: Int) -> History {
   @waiting.get(level_index) else History.new(level_index)
 }
 
+// A lake's best score and its star, if it has been won.
+pub fn App.score_of(self, level_index: Int) -> Text? {
+  best = try @best_days.get(level_index)
+  if levels.all[level_index].earns_star(best) { "★ best {best}" } else { "best {best}" }
+}
+
 pub fn App.is_animating(self) -> Bool { @film.shot() is not none }
 
 pub fn App.is_watching(self) -> Bool { @is_film_a_replay and @is_animating() }
 
-// Puts away the help or the film, so that the game is shown as it stands.
+// Puts away the help, the list or the film, so that the game is shown as it stands.
 pub fn App.back_to_game(edit self) {
   claim @has_progress_of(old self)
 
   (@film, @is_film_a_replay, @is_reading_help) = (Film.of([]), false, false)
+  @marked = none
+}
+
+// Opens the list of lakes, with this one marked.
+pub fn App.mark(edit self, level_index: levels.Index) {
+  claim @has_progress_of(old self)
+
+  @marked = level_index
 }
 
 pub fn App.advance_film(edit self) {
@@ -116,9 +142,11 @@ pub fn App.obey(edit self, command: Command) {
     :undo => return @undo()
     :watch => (@film, @is_film_a_replay) = (Film.of(position.replay_of(@now.level_index)), true)
     :help => @is_reading_help = true
+    :list => @mark(@now.level_index)
     :restart => @now = Position.start_of(@now.level_index)
     :next_lake => return @go_to(levels.index_after(@now.level_index, 1))
     :previous_lake => return @go_to(levels.index_after(@now.level_index, -1))
+    :go_to(level_index) => return @go_to(level_index)
   }
 
   if @now == before { return }
@@ -128,7 +156,7 @@ pub fn App.obey(edit self, command: Command) {
   @is_strolling = is_stroll
 }
 
-spec fn leaves_lake(command: Command) -> Bool { command is :next_lake | :previous_lake }
+spec fn leaves_lake(command: Command) -> Bool { command is :next_lake | :previous_lake | :go_to(_) }
 
 // Whether a step neither touched thin ice nor hauled anything in.
 fn is_harmless(before: Game, after: Game) -> Bool {

@@ -169,7 +169,8 @@ fn App.obey_beside(edit self, edit whole: Model, command: Command) {
   before = @now
   @obey(command)
   edit model = whole.changes.get_or_insert(before.level_index, [])
-  if command is :next_lake | :previous_lake {
+  if @now.level_index != before.level_index {
+    expect command is :next_lake | :previous_lake | :go_to(_)
     if not model.is_empty() { model[model.size - 1].ends_run = true }
     whole.left[before.level_index] = before
     expect @now == (whole.left.get(@now.level_index) else Position.start_of(@now.level_index))
@@ -221,7 +222,15 @@ test "from any point on any lake, each undo agrees with the model" (seed: u64) {
   // She mostly keeps working, since a fresh start takes her away from the thin ice and the hooks.
   common =
     levels.parse_moves("^^>>vv<<123xz").map(move => Command.play(move)) + [:saw, :undo, :undo]
-  rare: List<Command> = [:watch, :help, :restart, :next_lake, :previous_lake]
+  rare: List<Command> = [
+    :watch,
+    :help,
+    :list,
+    :restart,
+    :next_lake,
+    :previous_lake,
+    :go_to(app.now.level_index),
+  ]
   for _ in 0..40 {
     commands = if rng.below(20) == 0 { rare } else { common }
     app.obey_beside(edit model, commands[rng.below(commands.size)])

@@ -12,6 +12,7 @@ const keys: List<(Text, Text)> = [
   ("z x", "Turn the disc under her: z counterclockwise, x clockwise."),
   ("u r", "Undo, or restart the lake."),
   ("n p", "Go to the next lake, or the previous one."),
+  ("m", "List the lakes, with their scores, and pick one."),
   ("w", "Watch how the old keeper did it."),
 ]
 

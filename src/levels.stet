@@ -25,8 +25,10 @@ pub fn Level.new_game(self) -> Game {
   Game.new(lake, @start, last_day: @par() + spare_days)
 }
 
+pub type Index = Int where 0 <= it < all.size
+
 // The index of the lake that's this many after another. The first follows the last.
-pub fn index_after(index: Int, lakes: Int) -> Int { (index + lakes).floor_mod(all.size) }
+pub fn index_after(index: Int, lakes: Int) -> Index { (index + lakes).floor_mod(all.size) }
 
 // Reads moves that are written as the arrows ^ > v <, a rope's length, or x and z for turns.
 pub fn parse_moves(written: Str) -> List<Move> {

@@ -7,6 +7,7 @@ import ./canvas
 import ./film
 import ./game { Game, Tally }
 import ./help
+import ./lake_list
 import ./levels
 import ./picture
 
@@ -38,6 +39,7 @@ table command_for(key: Key) -> Command? {
   :char('r')               => :restart
   :char('w')               => :watch
   :char('?')               => :help
+  :char('m')               => :list
   :char('n')               => :next_lake
   :char('p')               => :previous_lake
   _                        => none
@@ -49,7 +51,7 @@ const key_hints: List<(Text, Text)> = [
   ("Space", "saw"),
   ("z x", "turn"),
   ("u", "undo"),
-  ("n p", "lake"),
+  ("m n p", "lake"),
   ("?", "help"),
   ("q", "quit"),
 ]
@@ -66,7 +68,13 @@ pub fn show(edit app: App) {
       take_keys(edit app)
       margins = (Size((screen_columns - canvas.columns) / 2), Size((screen_rows - rows) / 2))
       ui.column(height: :fill, padding: margins, style: page, () => {
-        if app.is_reading_help { help.show(strong) } else { show_page(app) }
+        if app.is_reading_help {
+          help.show(strong)
+        } else if app.marked is some(marked) {
+          lake_list.show(app, marked, strong, good: style_of(:good))
+        } else {
+          show_page(app)
+        }
       })
     }
   })
@@ -77,13 +85,29 @@ fn take_keys(edit app: App) {
   ui.intercept_keys(event => {
     :key(key, modifiers) = event else return false
     was_in_game = not app.is_watching() and not app.is_reading_help
+    was_marked = app.marked
     app.back_to_game()
 
     // Keys such as Ctrl-C have to work on every page.
     if modifiers is not :plain { return false }
-    if was_in_game { app.obey(command_for(key) else return false) }
+    if was_marked is some(marked) {
+      take_key_in_list(edit app, key, marked)
+    } else if was_in_game {
+      app.obey(command_for(key) else return false)
+    }
+
     true
   })
+}
+
+// The list has just been put away, so any other key only goes back.
+fn take_key_in_list(edit app: App, key: Key, marked: levels.Index) {
+  match key {
+    :up | :char('k') => app.mark(levels.index_after(marked, -1))
+    :down | :char('j') => app.mark(levels.index_after(marked, 1))
+    :enter | :char(' ') => app.obey(:go_to(marked))
+    else => {}
+  }
 }
 
 fn show_page(app: App) {
@@ -108,12 +132,7 @@ fn show_header(app: App, game: Game) {
   level = app.level()
   ui.row(gap: 2, padding: (1, 0), () => {
     ui.label("{app.now.level_index + 1}/{levels.all.size} {level.name}", style: strong)
-    if app.best_days.get(app.now.level_index) is some(best) {
-      ui.label(
-        if level.earns_star(best) { "★ best {best}" } else { "best {best}" },
-        style: style_of(:good),
-      )
-    }
+    if app.score_of(app.now.level_index) is some(score) { ui.label(score, style: style_of(:good)) }
 
     ui.spacer()
     show_tally("Huts", game.huts)

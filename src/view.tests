@@ -271,7 +271,18 @@ test "all of the first screen shows on a terminal with 16 colors" {
 
 test "every page, score and kind of advice shows in every palette" {
   var player = Player.new()
-  frame = player.frame_after(each("", "?", "w", "x", first_win, wasted_day.repeat(3) + "lll1"))
+  frame = player.frame_after(
+    each(
+      "",
+      "?",
+      "w",
+      "x",
+      first_win,
+      "{first_win}m",
+      "{first_win}mj",
+      wasted_day.repeat(3) + "lll1",
+    )
+  )
   expect invisible_text(frame, each(:ansi16, :ansi256, :true_color)) == ""
 }
 
@@ -292,9 +303,9 @@ test "q quits from a terminal that shrank during the help or a solution, as it s
 
 test "no key reaches a page that the terminal is too small to show, and q always quits" {
   var player = Player.new()
-  before = player.press(first_stake + each("", " ", "?", "w"))
+  before = player.press(first_stake + each("", " ", "?", "w", "m"))
   small = each((79, 24), (80, 23))
-  for key in "hjkl123 zxurnpw?a\r".chars {
+  for key in "hjkl123 zxurnpwm?a\r".chars {
     player.session.resize(small)
     _ = player.press("{key}")
     player.session.resize((80, 24))
@@ -367,6 +378,73 @@ test "the help fits on the screen, and any key closes it" {
     and text.contains("go back")
     and not text.contains("…")
   expect screen_after("?l") == screen_after("")
+}
+
+// The lines of a screen that aren't blank, with one space between words.
+fn lines_on(screen: Str) -> List<Text> {
+  screen.lines().filter(line => not line.is_blank()).map(line => line.words().list().join(" "))
+}
+
+fn marked_on(screen: Str) -> List<Text> { lines_on(screen).filter(line => line.starts_with(">")) }
+
+test "the help and the line of keys both show m, and the line of keys is whole" {
+  expect lines_on(screen_after("?")).any(line => line.starts_with("m List the lakes"))
+  expect lines_on(screen_after("")).last()
+    == "←↑↓→ walk 123 stake Space saw z x turn u undo m n p lake ? help q quit"
+}
+
+test "the list gives each lake's state, and goes to the one that's marked" {
+  var player = Player.new()
+  expect lines_on(player.press("klllj1 xhk1 xhk1 xhk1 xhk1nllnm")) == [
+    "The lakes",
+    "1 First Cut par 1 thawed",
+    "2 Overlap par 3 day 1",
+    "> 3 Skerries par 5",
+    "4 Neighbours par 2",
+    "5 The Skiff par 2",
+    "6 The Lead par 3",
+    "7 Rotten Ice par 2",
+    "8 Stepping Stone par 3",
+    "9 The Way Home par 3",
+    "10 The Floe par 4",
+    "11 Break-Up par 5",
+    "Cleared 0 of 11. Stars 0.",
+    "Choose with ↑ and ↓, and press Enter or Space. Any other key goes back.",
+  ]
+
+  expect marked_on(player.press("kkk")) == ["> 11 Break-Up par 5"]
+  expect player.advice_after("j" + each("\r", " ") + "u") == [last_day_warning]
+  screen = player.press("")
+  expect screen.contains("First Cut") and screen.contains("Day 4 of 4") and player.is_at(7, 5)
+}
+
+test "the arrows move the mark as k and j do" {
+  expect marked_on(screen_after("m\x1b[A")) == ["> 11 Break-Up par 5"]
+  expect marked_on(screen_after("m\x1b[B")) == ["> 2 Overlap par 3"]
+}
+
+test "a lake is cleared once it has a best score, whatever its state now" {
+  var player = Player.new()
+  _ = player.press("p")
+  for move in levels.parse_moves(player.app.level().solution) { player.app.obey(:play(move)) }
+  (keys, state) = each(("", " won"), ("u", " day 2"), ("r", ""), ("rlh", ""))
+  lines = lines_on(player.press("n{wasted_day}{first_win}{keys}m"))
+  expect lines[1] == "> 1 First Cut par 1 best 2{state}"
+  expect lines[11] == "11 Break-Up par 5 ★ best 5 won"
+  expect lines[12] == "Cleared 2 of 11. Stars 1."
+}
+
+test "in the list, any other key only goes back" {
+  var player = Player.new()
+  before = player.press("lll")
+  _ = player.press("mj")
+  expect player.press(each("q", "l", "m", "n", "u", "?", "\x1b", "\x1b[1;2B")) == before
+  expect not player.session.has_quit()
+}
+
+test "picking another lake ends a run of steps, but picking her own doesn't" {
+  expect screen_after("llmj\rmk\rlu") == screen_after("ll")
+  expect screen_after("llm\rlu") == screen_after("")
 }
 
 test "every lake's tip fits under it" {

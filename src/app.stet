@@ -3,7 +3,7 @@
 import ./film { Film, Shot }
 import ./game { Game, Move, Refusal }
 import ./grid { Spot }
-import ./history { History }
+import ./history { Change, Deed, History }
 import ./levels { Level }
 import ./position { Position }
 import ./route
@@ -22,7 +22,7 @@ pub type Command =
 
 pub type App {
   pub readonly now: Position,
-  past: List<Frozen<Position>> = [],
+  past: List<Frozen<Change>> = [],
   // The other lakes that she has been to, by their indexes.
   waiting: Map<Int, History> = Map(),
   // Whether the last change was a harmless step. A run of those is undone as one.
@@ -98,7 +98,7 @@ pub fn App.obey(edit self, command: Command) {
   // Undo brings back the last position that was kept, and leaves the ones before it.
   claim if command is :undo {
     if (old @past).last() is some(kept) {
-      identical(@now, kept.value) and identical(@past + [kept], old @past)
+      identical(@now, kept.before) and identical(@past + [kept], old @past)
     } else {
       identical(@now, old @now) and @past.is_empty()
     }
@@ -107,10 +107,12 @@ pub fn App.obey(edit self, command: Command) {
   // Any other command that changes this lake's position keeps the old one, unless it adds to a run
   // of steps.
   claim if command is not :undo and not leaves_lake(command) {
-    if @now == old @now or (old @is_strolling and is_ordinary_step(command, old @now, @now)) {
+    if @now == old @now {
       identical(@past, old @past)
+    } else if old @is_strolling and is_ordinary_step(command, old @now, @now) {
+      identical(@stops(), (old self).stops())
     } else {
-      identical(@past, old @past + [Frozen.of(old @now)])
+      identical(@stops(), (old self).stops() + [old @now])
     }
   }
 
@@ -136,14 +138,20 @@ pub fn App.obey(edit self, command: Command) {
   @refusal = none
   @back_to_game()
   before = @now
-  match command {
-    :play(move) => @film = Film.of(@play(move))
-    :saw => @film = Film.of(@saw())
+  deed: Deed = match command {
+    :play(move) => {
+      @film = Film.of(@play(move))
+      :moves([move])
+    }
+    :saw => :moves(@saw())
+    :restart => {
+      @now = Position.start_of(@now.level_index)
+      :restart
+    }
     :undo => return @undo()
-    :watch => (@film, @is_film_a_replay) = (Film.of(position.replay_of(@now.level_index)), true)
-    :help => @is_reading_help = true
-    :list => @mark(@now.level_index)
-    :restart => @now = Position.start_of(@now.level_index)
+    :watch => return @watch()
+    :help => return @open_help()
+    :list => return @mark(@now.level_index)
     :next_lake => return @go_to(levels.index_after(@now.level_index, 1))
     :previous_lake => return @go_to(levels.index_after(@now.level_index, -1))
     :go_to(level_index) => return @go_to(level_index)
@@ -152,9 +160,30 @@ pub fn App.obey(edit self, command: Command) {
   if @now == before { return }
 
   is_stroll = command is :play(:walk(_)) and is_harmless(before.game, @now.game)
-  if not (is_stroll and @is_strolling) { @past.push(Frozen.of(before)) }
+  if is_stroll and @is_strolling and command is :play(step) {
+    @extend_run(step)
+  } else {
+    @past.push(Frozen.of(Change { before, deed }))
+  }
+
   @is_strolling = is_stroll
 }
+
+fn App.extend_run(edit self, step: Move) {
+  @past[@past.size - 1].edit_value(run => {
+    :moves(steps) = run.deed else panic("a run is made of steps")
+    run.deed = :moves(steps + [step])
+  })
+}
+
+fn App.watch(edit self) {
+  (@film, @is_film_a_replay) = (Film.of(position.replay_of(@now.level_index)), true)
+}
+
+fn App.open_help(edit self) { @is_reading_help = true }
+
+// The positions that undo would bring back on this lake, from the earliest.
+spec fn App.stops(self) -> [Position] { @past.map(change => change.before) }
 
 spec fn leaves_lake(command: Command) -> Bool { command is :next_lake | :previous_lake | :go_to(_) }
 
@@ -189,7 +218,7 @@ spec fn is_ordinary_step(command: Command, before: Position, after: Position) ->
 
 // Whether undoing the present run of steps, if any, would take back only walking and sawing.
 spec fn App.has_ordinary_run(self) -> Bool {
-  not @is_strolling or (@past.last() is some(start) and is_stroll_from(start.value, @now))
+  not @is_strolling or (@past.last() is some(start) and is_stroll_from(start.before, @now))
 }
 
 // One undo takes back any command that changed a lake's position, and leaves the rest to be undone.
@@ -206,7 +235,7 @@ pub fn undo_takes_back(app: App, command: Command) -> ProofOnly<Bool> {
   after.obey(:undo)
   proof_only(
     if joins_run {
-      identical(after.past + [Frozen.of(after.now)], app.past)
+      identical(after.stops() + [after.now], app.stops())
     } else {
       identical(after.now, app.now) and identical(after.past, app.past)
     }
@@ -214,7 +243,7 @@ pub fn undo_takes_back(app: App, command: Command) -> ProofOnly<Bool> {
 }
 
 fn App.undo(edit self) {
-  if @past.pop() is some(earlier) { @now = earlier.into_owned() }
+  if @past.pop() is some(earlier) { @now = earlier.before }
   @is_strolling = false
 }
 
@@ -276,7 +305,8 @@ spec fn is_sawing(before: Game, after: Game) -> Bool {
     }
 }
 
-fn App.saw(edit self) -> List<Shot> {
+// Walks her round the rim, and returns the steps that she took.
+fn App.saw(edit self) -> List<Move> {
   claim is_sawing(old @now.game, @now.game)
   claim if (old @now.game).is_on_thin_ice() { identical(@now, old @now) }
   claim @keeps_best_scores(old self, has_moved: false)
@@ -301,7 +331,8 @@ fn App.saw(edit self) -> List<Shot> {
     shots.append(@play(:walk(direction)))
   }
 
-  shots
+  @film = Film.of(shots)
+  steps.map(direction => Move.walk(direction))
 }
 
 // Leaves this lake waiting, and takes up another where she left it.

@@ -156,18 +156,21 @@ test "whatever is played can be undone, back to the start" (commands: List<Comma
 }
 
 // A plain model of undo, which records every change and only groups them as it takes them back.
-data Change { before: Position, is_ordinary_step: Bool, ends_run: Bool = false }
+data Record { before: Position, is_ordinary_step: Bool, ends_run: Bool = false }
 
 fn without_cuts(position: Position) -> List<Char> {
   position.game.lake.cells.map(cell => if cell is :sawn { '.' } else { cell.symbol })
 }
 
 // Each lake's changes, and where she left it.
-data Model { changes: Map<Int, List<Change>> = Map(), left: Map<Int, Position> = Map() }
+data Model { changes: Map<Int, List<Record>> = Map(), left: Map<Int, Position> = Map() }
 
 fn App.obey_beside(edit self, edit whole: Model, command: Command) {
   before = @now
   @obey(command)
+  history = @history_of(@now.level_index)
+  expect History.replay(@now.level_index, history.deeds()) == history
+
   edit model = whole.changes.get_or_insert(before.level_index, [])
   if @now.level_index != before.level_index {
     expect command is :next_lake | :previous_lake | :go_to(_)
@@ -179,11 +182,11 @@ fn App.obey_beside(edit self, edit whole: Model, command: Command) {
 
   if command is not :undo {
     is_ordinary_step = command is :play(:walk(_)) and without_cuts(@now) == without_cuts(before)
-    if @now != before { model.push(Change { before, is_ordinary_step }) }
+    if @now != before { model.push(Record { before, is_ordinary_step }) }
     return
   }
 
-  var undone = model.pop() else Change { before, is_ordinary_step: false }
+  var undone = model.pop() else Record { before, is_ordinary_step: false }
   while undone.is_ordinary_step
       and model.last() is some(previous)
       and previous.is_ordinary_step

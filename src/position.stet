@@ -24,10 +24,17 @@ pub fn Position.shot(self) -> Shot { Shot { game: @game, scars: @scars } }
 // Makes the move and returns the shots that show it, or fails with a Refusal.
 pub fn Position.play(edit self, move: Move) -> List<Shot> {
   before = @game
+  @make(move)
+  film.between(before, move, @shot())
+}
+
+// Makes the move with nothing to show for it, or fails with a Refusal.
+pub fn Position.make(edit self, move: Move) {
+  (old_circle, old_day) = (@game.circle, @game.day)
   @game.play(move)
 
-  if before.circle is some(circle) {
-    if @game.day > before.day {
+  if old_circle is some(circle) {
+    if @game.day > old_day {
       @scars.append(canvas.outline(circle).map(((point, _)) => point))
     }
 
@@ -39,8 +46,6 @@ pub fn Position.play(edit self, move: Move) -> List<Shot> {
       }
     }
   }
-
-  film.between(before, move, @shot())
 }
 
 // A film of a lake's solution, from its start.

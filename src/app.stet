@@ -5,6 +5,7 @@ import ./game { Game, Move, Refusal }
 import ./grid { Spot }
 import ./history { Change, Deed, History }
 import ./levels { Level }
+import ./logbook { Damaged, Logbook, Page }
 import ./position { Position }
 import ./route
 
@@ -42,6 +43,33 @@ pub fn App.new() -> App {
   claim result.has_ordinary_run()
 
   App { now: Position.start_of(0) }
+}
+
+// Takes up every lake where she left it, or fails with Damaged if no play could have written this.
+pub fn App.from_logbook(logbook: Logbook) -> App {
+  level_index = levels.Index.of(logbook.level_index) else fail Damaged {}
+  if logbook.pages.size > levels.all.size { fail Damaged {} }
+
+  var waiting = Map<Int, History>(), best_days = Map<Int, Int>()
+  for index, page in logbook.pages {
+    waiting[index] = History.replay(index, page.deeds) catch _ { fail Damaged {} }
+    if page.best_days is some(best) {
+      if not 1 <= best <= levels.all[index].new_game().last_day { fail Damaged {} }
+      best_days[index] = best
+    }
+  }
+
+  here = waiting.swap_remove(level_index) else History.new(level_index)
+  App { now: here.now, past: here.past, waiting, best_days }
+}
+
+pub fn App.logbook(self) -> Logbook {
+  pages = List.filled_by(levels.all.size, index => Page {
+    deeds: @history_of(index).deeds(),
+    best_days: @best_days.get(index),
+  })
+
+  Logbook { level_index: @now.level_index, pages }
 }
 
 pub fn App.level(self) -> read Level { levels.all[@now.level_index] }

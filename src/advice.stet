@@ -53,6 +53,10 @@ pub fn for_app(app: App) -> List<Advice> {
 
 // What she needs to hear before anything else. It fits on one line.
 fn news(app: App) -> Advice? {
+  if app.is_telling_of_damage {
+    return Advice { text: "The logbook was damaged, so it's been set aside.", mood: :bad }
+  }
+
   if app.refusal is some(refusal) { return Advice { text: refusal.message, mood: :bad } }
   if has_load_on_hook(app.now.game) {
     return Advice { text: "It's on the hook. Walk onto the winch to haul it in.", mood: :good }

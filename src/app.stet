@@ -35,6 +35,8 @@ pub type App {
   pub readonly marked: levels.Index? = none,
   // Why the last command did nothing.
   pub readonly refusal: Refusal? = none,
+  // Whether she has yet to press a key since a damaged logbook was set aside.
+  pub readonly is_telling_of_damage: Bool = false,
   // The fewest days that each lake has been won in, by its index.
   pub readonly best_days: Map<Int, Int> = Map(),
 }
@@ -44,6 +46,8 @@ pub fn App.new() -> App {
 
   App { now: Position.start_of(0) }
 }
+
+pub fn App.after_damage() -> App { App { ..App.new(), is_telling_of_damage: true } }
 
 // Takes up every lake where she left it, or fails with Damaged if no play could have written this.
 pub fn App.from_logbook(logbook: Logbook) -> App {
@@ -89,12 +93,12 @@ pub fn App.is_animating(self) -> Bool { @film.shot() is not none }
 
 pub fn App.is_watching(self) -> Bool { @is_film_a_replay and @is_animating() }
 
-// Puts away the help, the list or the film, so that the game is shown as it stands.
+// Puts away the help, the list, the film or news of damage, so that the game is shown as it stands.
 pub fn App.back_to_game(edit self) {
   claim @has_progress_of(old self)
 
   (@film, @is_film_a_replay, @is_reading_help) = (Film.of([]), false, false)
-  @marked = none
+  (@marked, @is_telling_of_damage) = (none, false)
 }
 
 // Opens the list of lakes, with this one marked.

@@ -447,6 +447,14 @@ test "picking another lake ends a run of steps, but picking her own doesn't" {
   expect screen_after("llm\rlu") == screen_after("")
 }
 
+test "news of a damaged logbook stays until the first key, even one that does nothing" {
+  var player = Player { ..Player.new(), app: App.after_damage() }
+  player.session.advance(1m)
+  expect player.advice_after("") == ["The logbook was damaged, so it's been set aside."]
+  key = each("l", "a", "u", "\x1b[1;2C")
+  expect player.press(key) == screen_after(key)
+}
+
 test "every lake's tip fits under it" {
   index = each(0..levels.all.size)
   expect screen_after("n".repeat(index)).words().list().join(" ").contains(levels.all[index].tip)

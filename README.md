@@ -5,7 +5,7 @@ A puzzle game for the terminal. The lake keeper has to bring heavy fishing huts 
     stet build
     tmp/main
 
-It needs a UTF-8 terminal of at least 80 by 24, and looks best with 256 colors or more. It reads and writes no files.
+It needs a UTF-8 terminal of at least 80 by 24, and looks best with 256 colors or more.
 
 | Key | What it does |
 |-|-|
@@ -22,6 +22,9 @@ It needs a UTF-8 terminal of at least 80 by 24, and looks best with 256 colors o
 Carry each hut and boat onto a green hook, and then walk onto its winch to haul it in. To win the first lake, type `kllllllllj2`, then Space, and then `xxllllkl`.
 
 The game says when she's stranded with no move at all, but not when a lake can no longer be won.
+
+## The logbook
+The game saves itself as she plays, and opens where she stopped. Its logbook is the file `circles/logbook` under XDG_STATE_HOME, or if that's unset or empty, `~/.local/state/circles/logbook`. To start afresh, quit the game and delete that file. A damaged logbook is kept beside it, as `logbook.damaged-1` and so on.
 
 ## What's proved
 These hold for any lake, and not just the eleven.

@@ -37,6 +37,8 @@ pub type App {
   pub readonly refusal: Refusal? = none,
   // Whether she has yet to press a key since a damaged logbook was set aside.
   pub readonly is_telling_of_damage: Bool = false,
+  // This goes up whenever there's something new for the logbook.
+  pub readonly revision: Int = 0,
   // The fewest days that each lake has been won in, by its index.
   pub readonly best_days: Map<Int, Int> = Map(),
 }
@@ -119,6 +121,7 @@ spec fn App.has_progress_of(self, other: App) -> Bool {
   identical(@now, other.now)
     and identical(@past, other.past)
     and identical(@waiting, other.waiting)
+    and @revision == other.revision
     and @is_strolling == other.is_strolling
     and identical(@best_days, other.best_days)
 }
@@ -199,6 +202,7 @@ pub fn App.obey(edit self, command: Command) {
   }
 
   @is_strolling = is_stroll
+  @revision += 1
 }
 
 fn App.extend_run(edit self, step: Move) {
@@ -275,7 +279,7 @@ pub fn undo_takes_back(app: App, command: Command) -> ProofOnly<Bool> {
 }
 
 fn App.undo(edit self) {
-  if @past.pop() is some(earlier) { @now = earlier.before }
+  if @past.pop() is some(earlier) { (@now, @revision) = (earlier.before, @revision + 1) }
   @is_strolling = false
 }
 
@@ -374,4 +378,5 @@ fn App.go_to(edit self, level_index: Int) {
   next = @waiting.swap_remove(level_index) else History.new(level_index)
   @waiting[@now.level_index] = History { now: @now, past: @past }
   (@now, @past, @is_strolling) = (next.now, next.past, false)
+  @revision += 1
 }

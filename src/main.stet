@@ -4,9 +4,12 @@
 import cli
 import io
 import screen_io { ScreenIo }
+import tasks
 import terminal
 import extra/term_ui as ui
 import ./app { App }
+import ./autosave { Autosave, Tray }
+import ./shelf { Shelf }
 import ./view
 
 // Saw turning discs out of a frozen lake, and bring its huts ashore before the thaw.
@@ -15,15 +18,35 @@ data Options is cli.Cli {}
 // How long the program has to finish after a signal such as SIGTERM.
 const time_to_stop = 5s
 
-// Takes over the terminal, runs the view until it ends, and then puts the terminal back.
-fn run_on_screen(edit app: App) -> ui.Ending {
-  (ending, received) = terminal.full_screen(time_to_stop, screen => with ScreenIo = screen.io() {
-    ui.run(
-      edit app,
-      ui.Options { uses_mouse: false },
-      (edit draft, edit provider) => with ui.View = edit provider { view.show(edit draft) },
-    )
-  })
+// Opens the game from the logbook, and returns once it has ended and the last save is over.
+fn play() -> ui.Ending {
+  var logbook_shelf = Shelf.new(shelf.usual_path())
+  app = logbook_shelf.open()
+  with Autosave = Tray.new(app) {
+    (_, ending) = tasks.all(() => autosave.keep_saving(edit logbook_shelf), () => run_view(app))
+    ending
+  }
+}
+
+fn run_view(take app: App) -> ui.Ending {
+  ending = ui.run(
+    edit app,
+    ui.Options { uses_mouse: false, redraw_on: autosave.save_ended },
+    (edit draft, edit provider) => with ui.View = edit provider {
+      view.show(edit draft)
+      Autosave.offer(draft)
+    },
+  )
+
+  Autosave.close()
+  ending
+}
+
+// Takes over the terminal for the game, and then puts it back. The last save comes before that, so
+// that a second Ctrl-C can't cut it short.
+fn run_on_screen() -> ui.Ending {
+  (ending, received) =
+    terminal.full_screen(time_to_stop, screen => with ScreenIo = screen.io() { play() })
 
   // If a signal stopped the program, it exits by that signal once main has returned.
   if received is some(signal) { Signals.exit_with_signal(signal) }
@@ -32,10 +55,7 @@ fn run_on_screen(edit app: App) -> ui.Ending {
 
 fn main() -> u8 {
   _ = cli.read<Options>("circles") catch e { return cli.report(e) }
-  var app = App.new()
-  ending = run_on_screen(edit app) catch e {
-    return io.report(1, "circles: can't use the terminal: {e}")
-  }
+  ending = run_on_screen() catch e { return io.report(1, "circles: can't use the terminal: {e}") }
 
   match ending {
     :quit => 0

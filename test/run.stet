@@ -25,6 +25,8 @@ fn main() {
     output: :terminal,
     rows: 24,
     columns: 80,
+    // A script starts in an empty folder, so this leaves the player's own logbook alone.
+    settings: [exec.EnvVar { name: "XDG_STATE_HOME", value: "state" }],
     input_permit: exec.any_input(),
   }
 

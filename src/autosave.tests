@@ -1,0 +1,202 @@
+// These tests run whole games, one after another or side by side, on a simulated machine.
+import extra/tui
+import server/scenarios { HostProcess, becomes_true, start_command }
+import ./main
+
+with scenarios
+
+const logbook_file = "state/circles/logbook"
+
+fn with_state_folder(scene: fn()) {
+  scenarios.run(main.main, autostart: false, settings: ["XDG_STATE_HOME=state"], scene)
+}
+
+fn screen_of(game: HostProcess) -> Text {
+  var pane = tui.Pane.new(80, 24, 0)
+  _ = pane.push(game.terminal_output().bytes)
+  pane.frame(0).text()
+}
+
+fn open_game() -> HostProcess {
+  game = start_command("", has_terminal: true)
+  expect becomes_true(1s, () => screen_of(game).contains("q quit"))
+  game
+}
+
+// Types the keys, where _ stands for Space, and returns the screen once it has come to rest.
+fn press(game: HostProcess, keys: Str) -> Text {
+  game.type_text(keys.replace("_", " "))
+  scenarios.wait(900ms)
+  screen_of(game)
+}
+
+fn quit(game: HostProcess, after: Str = "") {
+  game.type_text("{after.replace("_", " ")}q")
+  expect game.wait_for_exit(10s) == 0
+}
+
+fn reopen_after(keys: Str) -> HostProcess {
+  quit(open_game(), after: keys)
+  open_game()
+}
+
+// The cell whose lower row is drawn with these characters.
+fn cell_of(screen: Str, drawn: Str) -> (Int, Int)? {
+  for row, line in screen.lines() {
+    (before, after) = line.cut_text(drawn)
+    if after is not none { return (before.char_count() / 4, (row - 1) / 2) }
+  }
+
+  none
+}
+
+fn keeper_on(screen: Str) -> (Int, Int)? { cell_of(screen, "/▛▜\\") }
+
+fn hut_on(screen: Str) -> (Int, Int)? { cell_of(screen, "▐▛▜▌") }
+
+fn has_line(screen: Str, words: Str) -> Bool {
+  screen.lines().any(line => line.words().list().join(" ") == words)
+}
+
+type Exit = quit | ctrl_c | terminate | hang_up | kill | power_cut
+
+test "however the game ends, it opens where she stopped, with her undo history" {
+  exit = each(Exit.all)
+  with_state_folder(() => {
+    first = open_game()
+    first.type_text("nkllllllllllj2 xx")
+    scenarios.wait(if exit is :kill | :power_cut { 1s } else { 1ms })
+    match exit {
+      :quit => quit(first)
+      :ctrl_c => first.type_text("\x03")
+      :terminate => first.signal(:term)
+      :hang_up => first.signal(:hup)
+      :kill => first.signal(:kill)
+      :power_cut => {
+        scenarios.power_loss()
+        scenarios.main_host().start()
+      }
+    }
+
+    expect first.wait_for_exit(10s) is not none
+
+    second = open_game()
+    opened = screen_of(second)
+    expect opened.contains("Overlap") and opened.contains("Day 1 of")
+    expect keeper_on(opened) == (9, 6) and hut_on(opened) == (12, 5)
+    expect has_line(
+      opened,
+      "Turn it as often as you like, or plant the stake again to start a new day.",
+    )
+
+    undone = press(second, "uu")
+    expect keeper_on(undone) == (13, 4) and hut_on(undone) == (10, 5)
+    expect has_line(undone, "The disc is free. Turn it with z or x.")
+  })
+}
+
+test "a change that's made during a slow save is saved before the game ends" {
+  exit = each(Exit.quit, :ctrl_c, :terminate, :hang_up)
+  with_state_folder(() => {
+    first = open_game()
+    scenarios.set_disk_fault(:slow(200ms))
+    first.type_text("l")
+    scenarios.wait(50ms)
+    first.type_text(if exit is :quit { "llq" } else if exit is :ctrl_c { "ll\x03" } else { "ll" })
+    expect becomes_true(1s, () => exit is :quit | :ctrl_c or keeper_on(screen_of(first)) == (7, 5))
+    if exit is :terminate | :hang_up {
+      first.signal(if exit is :terminate { :term } else { :hup })
+    }
+
+    expect first.wait_for_exit(10s) is not none
+    scenarios.set_disk_fault(:ok)
+    expect keeper_on(screen_of(open_game())) == (7, 5)
+  })
+}
+
+test "a restart can still be undone after she reopens the game, and keeps her best score" {
+  with_state_folder(() => {
+    game = reopen_after("kllllllllj2_xxllllklr")
+    opened = screen_of(game)
+    expect opened.contains("First Cut  ★ best 1") and keeper_on(opened) == (4, 5)
+    expect has_line(press(game, "u"), "Press n for the next lake, or r to play this one again.")
+    undone = press(game, "u")
+    expect keeper_on(undone) == (14, 5) and undone.contains("It's on the hook.")
+    expect undone.contains("★ best 1")
+  })
+}
+
+test "an undo or a change of lake is saved too" {
+  with_state_folder(() => {
+    quit(reopen_after("lll1"), after: "uu")
+    game = open_game()
+    expect keeper_on(screen_of(game)) == (4, 5)
+    quit(game, after: "mk\r")
+    expect screen_of(open_game()).contains("Break-Up")
+  })
+}
+
+test "a solution that she watched isn't recorded as hers" {
+  with_state_folder(() => {
+    first = open_game()
+    expect press(first, "klllj1_xhk1_xhk1_xhkklllllj2_xxkllljlllk").contains("All ashore in 4 days")
+    expect press(first, "nw").contains("how the old keeper did it")
+    scenarios.wait(30s)
+    quit(first)
+
+    second = open_game()
+    list = press(second, "m")
+    expect has_line(list, "1 First Cut par 1 best 4 won") and has_line(list, "> 2 Overlap par 3")
+    expect has_line(list, "Cleared 1 of 11. Stars 0.")
+    expect press(second, "jq").contains("2/11 Overlap") and second.exit_code() is none
+  })
+}
+
+test "each damaged logbook is set aside, and she's told once" {
+  with_state_folder(() => {
+    news = "The logbook was damaged, so it's been set aside."
+    quit(open_game(), after: "lll")
+    scenarios.write_file(logbook_file, "rubbish")
+    afresh = open_game()
+    expect has_line(screen_of(afresh), news) and keeper_on(screen_of(afresh)) == (4, 5)
+    quit(afresh, after: "ll")
+
+    mended = open_game()
+    expect not has_line(screen_of(mended), news) and keeper_on(screen_of(mended)) == (6, 5)
+    quit(mended)
+
+    scenarios.write_file(logbook_file, "more rubbish")
+    expect has_line(screen_of(open_game()), news)
+    expect scenarios.read_file("{logbook_file}.damaged-1") == "rubbish"
+    expect scenarios.read_file("{logbook_file}.damaged-2") == "more rubbish"
+  })
+}
+
+test "the logbook is under HOME only if XDG_STATE_HOME is unset or empty" {
+  (variable, is_under_home) =
+    each(("UNRELATED=state", true), ("XDG_STATE_HOME=", true), ("XDG_STATE_HOME=state", false))
+  scenarios.run(main.main, autostart: false, settings: ["HOME=home", variable], () => {
+    expect keeper_on(screen_of(reopen_after("lll"))) == (7, 5)
+    expect (scenarios.read_file_bytes("home/.local/{logbook_file}") is not none) == is_under_home
+    expect (scenarios.read_file_bytes(logbook_file) is none) == is_under_home
+  })
+}
+
+test "no crash, power cut or failing disk spoils the logbook, or loses what was saved before" {
+  set_time_limit(120s)
+  with_state_folder(() => {
+    quit(open_game(), after: "l")
+    simulate(() => {
+      game = start_command("", has_terminal: true)
+      for keys in ["l", "lq"] {
+        scenarios.wait(100ms)
+        game.type_text(keys)
+      }
+
+      if game.wait_for_exit(1m) is none { game.signal(:kill) }
+    })
+
+    opened = screen_of(open_game())
+    expect keeper_on(opened) is some((5..=7, 5)) and not opened.contains("damaged")
+  })
+}

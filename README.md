@@ -26,6 +26,8 @@ The game says when she's stranded with no move at all, but not when a lake can n
 ## The logbook
 The game saves itself as she plays, and opens where she stopped. Its logbook is the file `circles/logbook` under XDG_STATE_HOME, or if that's unset or empty, `~/.local/state/circles/logbook`. To start afresh, quit the game and delete that file. A damaged logbook is kept beside it, as `logbook.damaged-1` and so on.
 
+"Not saved" in the corner of the screen means that there's nowhere to save, that the last save failed, that the logbook couldn't be opened, or that another game was already running when this one began. Play goes on regardless.
+
 ## What's proved
 These hold for any lake, and not just the eleven.
 - A disc turns only when its whole rim is cut and it holds no rock or shore. While the game is on, such a disc always turns if she's on it. Open water counts as cut.

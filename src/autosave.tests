@@ -182,6 +182,72 @@ test "the logbook is under HOME only if XDG_STATE_HOME is unset or empty" {
   })
 }
 
+test "with nowhere to save, it says so, and she can still win and quit" {
+  settings: List<Str> = each([], ["XDG_STATE_HOME=plain"])
+  scenarios.run(
+    main.main,
+    autostart: false,
+    settings: settings,
+    files: [("plain", "a file")],
+    () => {
+      game = open_game()
+      expect screen_of(game).contains("Not saved")
+      won = press(game, "kllllllllj2_xxllllkl")
+      expect won.contains("All ashore in 1 day.") and won.contains("Not saved")
+      quit(game)
+      expect scenarios.read_file("plain") == "a file"
+    },
+  )
+}
+
+test "a failed save shows until one works, at the next change or as she quits" {
+  (fault, is_changed) = (each(scenarios.DiskFault.full, :error), each(true, false))
+  with_state_folder(() => {
+    game = open_game()
+    expect not press(game, "l").contains("Not saved")
+    scenarios.set_disk_fault(fault)
+    expect press(game, "l").contains("Not saved")
+    scenarios.set_disk_fault(:ok)
+    expect press(game, "").contains("Not saved")
+    if is_changed { expect not press(game, "k").contains("Not saved") }
+    quit(game)
+    expect keeper_on(screen_of(open_game())) == (6, if is_changed { 4 } else { 5 })
+  })
+}
+
+test "a second game opens from the logbook, but never writes it" {
+  with_state_folder(() => {
+    first = open_game()
+    expect not press(first, "lll").contains("Not saved")
+    second = open_game()
+    expect keeper_on(screen_of(second)) == (7, 5) and screen_of(second).contains("Not saved")
+    quit(first, after: "k")
+    expect press(second, "jj").contains("Not saved")
+    quit(second)
+
+    third = press(open_game(), "")
+    expect keeper_on(third) == (7, 4) and not third.contains("Not saved")
+  })
+}
+
+test "of games that start at the same moment, just one saves" {
+  set_time_limit(120s)
+  with_state_folder(() => {
+    games = simulate(only: [], () => {
+      started = List.filled_by(3, _ => start_command("", has_terminal: true))
+      for steps, game in started { game.type_text("l".repeat(steps + 1)) }
+      scenarios.wait(1m)
+      started
+    })
+
+    [saver] =
+      games.filter(game => not screen_of(game).contains("Not saved")) else panic("one game saves")
+    place = keeper_on(screen_of(saver))
+    for game in games { quit(game) }
+    expect keeper_on(screen_of(open_game())) == place
+  })
+}
+
 test "no crash, power cut or failing disk spoils the logbook, or loses what was saved before" {
   set_time_limit(120s)
   with_state_folder(() => {

@@ -33,7 +33,7 @@ fn run_view(take app: App) -> ui.Ending {
     edit app,
     ui.Options { uses_mouse: false, redraw_on: autosave.save_ended },
     (edit draft, edit provider) => with ui.View = edit provider {
-      view.show(edit draft)
+      view.show(edit draft, is_unsaved: Autosave.has_failed())
       Autosave.offer(draft)
     },
   )

@@ -17,6 +17,7 @@ const rows = 1 + canvas.rows + advice_rows + 1
 const page = Style { color: :rgb(226, 232, 226), background: picture.forest_color }
 const muted = Style { color: :rgb(144, 164, 156) }
 const strong = Style { color: :rgb(255, 214, 110), bold: true }
+const alarm = Style { color: :rgb(255, 255, 255), background: :rgb(170, 30, 30), bold: true }
 
 table style_of(mood: Mood) -> Style {
   :plain => Style {}
@@ -57,7 +58,7 @@ const key_hints: List<(Text, Text)> = [
 ]
 
 // This runs again after every key or timer, so it changes the state only inside a handler.
-pub fn show(edit app: App) {
+pub fn show(edit app: App, is_unsaved: Bool = false) {
   if ui.is_pressed(:char('q')) { ui.quit() }
   if app.is_animating() and ui.every("film", film.shot_time) { app.advance_film() }
 
@@ -73,11 +74,15 @@ pub fn show(edit app: App) {
         } else if app.marked is some(marked) {
           lake_list.show(app, marked, strong, good: style_of(:good))
         } else {
-          show_page(app)
+          show_page(app, is_unsaved)
         }
       })
     }
   })
+
+  if is_unsaved {
+    ui.overlay(:bottom_right, () => ui.label(" Not saved ", style: alarm))
+  }
 }
 
 // Gives each key to the page that's on the screen, so call this only where a page is drawn.
@@ -110,7 +115,7 @@ fn take_key_in_list(edit app: App, key: Key, marked: levels.Index) {
   }
 }
 
-fn show_page(app: App) {
+fn show_page(app: App, is_unsaved: Bool) {
   shot = app.shot()
   show_header(app, shot.game)
   ui.canvas(height: :fixed(canvas.rows), (edit frame) => picture.draw(shot).put_on(edit frame))
@@ -119,8 +124,10 @@ fn show_page(app: App) {
     for said in advice.for_app(app) { ui.text(said.text, style: style_of(said.mood)) }
   })
 
+  // The line is full, so the first hint makes room for "Not saved".
+  hints = if is_unsaved { key_hints[1..] } else { key_hints[..] }
   ui.styled_text(
-    key_hints.flat_map(((keys, action)) => [
+    hints.flat_map(((keys, action)) => [
       Run { text: " {keys}", style: strong },
       Run { text: " {action} ", style: muted },
     ]),

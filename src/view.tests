@@ -2,14 +2,14 @@ import ./grid { Spot }
 import ./helpers { invisible_text }
 
 // A Session runs the view with no terminal.
-type Player { app: App, session: ui.Session }
+type Player { app: App, session: ui.Session, is_unsaved: Bool = false }
 
 fn Player.new() -> Player { Player { app: App.new(), session: ui.Session.new((80, 24)) } }
 
 // Returns the screen just after these keys are typed.
 fn Player.frame_after(edit self, keys: Str) -> tui.Frame {
   @session.send_keys(keys)
-  @session.render((edit provider) => with ui.View = edit provider { show(edit @app) })
+  @session.render((edit provider) => with ui.View = edit provider { show(edit @app, @is_unsaved) })
 }
 
 fn Player.press(edit self, keys: Str) -> Text { @frame_after(keys).text() }
@@ -453,6 +453,23 @@ test "news of a damaged logbook stays until the first key, even one that does no
   expect player.advice_after("") == ["The logbook was damaged, so it's been set aside."]
   key = each("l", "a", "u", "\x1b[1;2C")
   expect player.press(key) == screen_after(key)
+}
+
+test "Not saved shows on every page, in every palette, and hides nothing but one hint" {
+  keys = each("", "p", "?", "m", "w", first_win, "{last_disc}xx")
+  var player = Player { ..Player.new(), is_unsaved: true }
+  frame = player.frame_after(keys)
+  expect invisible_text(frame, each(:ansi16, :ansi256, :true_color)) == ""
+  expect frame.text().contains("Not saved")
+  expect lines_on(frame.text().replace("Not saved", ""))
+    == lines_on(screen_after(keys).replace("←↑↓→ walk", ""))
+}
+
+test "Not saved shows on a terminal of any size that has room for it" {
+  var player = Player { ..Player.new(), is_unsaved: true }
+  player.session.resize((each(40, 80, 81, 250), each(10, 24, 25, 70)))
+  screen = player.press("")
+  expect screen.contains("Not saved") and screen.contains("q")
 }
 
 test "every lake's tip fits under it" {

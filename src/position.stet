@@ -2,6 +2,7 @@
 import ./canvas { Point }
 import ./film { Shot }
 import ./game { Game, Move }
+import ./grid { Disc }
 import ./levels
 
 // How many shots the replay rests for, after a step and after anything worth a closer look.
@@ -12,14 +13,31 @@ pub data Position {
   level_index: Int,
   game: Game,
   // The lines where old discs have refrozen. They're only for show, and no rule looks at them.
-  scars: List<Point> = [],
+  // They're kept as they lay when the stake went in, so that all of a day's positions share them.
+  scars_at_dawn: Frozen<List<Point>> = Frozen.of([]),
+  // How many clockwise quarter turns the disc has given the ones on it since then.
+  scar_turns: Int = 0,
 }
 
 pub fn Position.start_of(level_index: Int) -> Position {
   Position { level_index, game: levels.all[level_index].new_game() }
 }
 
-pub fn Position.shot(self) -> Shot { Shot { game: @game, scars: @scars } }
+pub fn Position.shot(self) -> Shot { Shot { game: @game, scars: @scars() } }
+
+fn Position.scars(self) -> List<Point> {
+  circle = @game.circle else return @scars_at_dawn.value
+  turned(@scars_at_dawn.value, circle, @scar_turns)
+}
+
+fn turned(scars: [Point], circle: Disc, turns: Int) -> List<Point> {
+  angle = F64(turns) * film.quarter_turn(:clockwise)
+  scars.map(scar => if scar.is_on(circle) {
+    scar.turned(Point.of(circle.center), angle)
+  } else {
+    scar
+  })
+}
 
 // Makes the move and returns the shots that show it, or fails with a Refusal.
 pub fn Position.play(edit self, move: Move) -> List<Shot> {
@@ -33,18 +51,16 @@ pub fn Position.make(edit self, move: Move) {
   (old_circle, old_day) = (@game.circle, @game.day)
   @game.play(move)
 
-  if old_circle is some(circle) {
-    if @game.day > old_day {
-      @scars.append(canvas.outline(circle).map(((point, _)) => point))
-    }
+  circle = old_circle else return
+  if @game.day > old_day {
+    outline = canvas.outline(circle).map(((point, _)) => point)
+    @scars_at_dawn = Frozen.of(turned(@scars_at_dawn.value, circle, @scar_turns) + outline)
+    @scar_turns = 0
+  }
 
-    if move is :turn(spin) {
-      for edit scar in @scars {
-        if scar.is_on(circle) {
-          scar = scar.turned(Point.of(circle.center), film.quarter_turn(spin))
-        }
-      }
-    }
+  // A turn that moves nothing has to leave the position as it was, or there'd be one more to undo.
+  if move is :turn(spin) and @scars_at_dawn.value.any(scar => scar.is_on(circle)) {
+    @scar_turns = (@scar_turns + if spin is :clockwise { 1 } else { -1 }).floor_mod(4)
   }
 }
 

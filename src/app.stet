@@ -42,6 +42,9 @@ pub type App {
   // The fewest days that each lake has been won in, by its index.
   pub readonly best_days: Map<Int, Int> = Map(),
 }
+  // Undo never leaves the lake, and each lake waits under its own index.
+  claim every change in @past { change.before.level_index == @now.level_index }
+  claim every level_index, left in @waiting { left.is_all_on(level_index) }
 
 pub fn App.new() -> App {
   claim result.has_ordinary_run()
@@ -139,9 +142,8 @@ pub fn App.obey(edit self, command: Command) {
     }
   }
 
-  // Any other command that changes this lake's position keeps the old one, unless it adds to a run
-  // of steps.
-  claim if command is not :undo and not leaves_lake(command) {
+  // Work that changes this lake's position keeps the old one, unless it adds to a run of steps.
+  claim if is_work(command) {
     if @now == old @now {
       identical(@past, old @past)
     } else if old @is_strolling and is_ordinary_step(command, old @now, @now) {
@@ -151,12 +153,38 @@ pub fn App.obey(edit self, command: Command) {
     }
   }
 
-  claim @is_strolling
-    == if command is not :undo and @now == old @now {
-      old @is_strolling
-    } else {
-      is_ordinary_step(command, old @now, @now)
-    }
+  claim if is_work(command) {
+    @is_strolling
+      == if @now == old @now {
+        old @is_strolling
+      } else {
+        is_ordinary_step(command, old @now, @now)
+      }
+  }
+
+  // Steps begin a new run after an undo or a change of lake.
+  claim if command is :undo or @now.level_index != old @now.level_index { not @is_strolling }
+
+  // Looking at a solution, the help or the list changes nothing.
+  claim if command is :watch | :help | :list { @has_progress_of(old self) }
+
+  // Nothing that she does on one lake changes another.
+  claim if not leaves_lake(command) {
+    @now.level_index == old @now.level_index and identical(@waiting, old @waiting)
+  }
+
+  // A change of lake leaves every lake as it was, with all that can be undone on it.
+  claim if leaves_lake(command) { @has_lakes_of(old self) }
+  claim if command is :go_to(level_index) { @now.level_index == level_index }
+
+  // Nothing changes without being marked for saving.
+  claim @revision >= old @revision
+  claim if @revision == old @revision {
+    @now.level_index == old @now.level_index
+      and @now.game == old @now.game
+      and identical(@past, old @past)
+      and identical(@waiting, old @waiting)
+  }
 
   claim if (old self).has_ordinary_run() { @has_ordinary_run() }
 
@@ -221,6 +249,8 @@ fn App.open_help(edit self) { @is_reading_help = true }
 // The positions that undo would bring back on this lake, from the earliest.
 spec fn App.stops(self) -> [Position] { @past.map(change => change.before) }
 
+spec fn is_work(command: Command) -> Bool { command is :play(_) | :saw | :restart }
+
 spec fn leaves_lake(command: Command) -> Bool { command is :next_lake | :previous_lake | :go_to(_) }
 
 // Whether a step neither touched thin ice nor hauled anything in.
@@ -260,12 +290,12 @@ spec fn App.has_ordinary_run(self) -> Bool {
 // One undo takes back any command that changed a lake's position, and leaves the rest to be undone.
 // It goes further only for a step, to the start of the run of ordinary steps that it belongs to.
 pub fn undo_takes_back(app: App, command: Command) -> ProofOnly<Bool> {
-  proved require app.has_ordinary_run() and not leaves_lake(command)
+  proved require app.has_ordinary_run() and is_work(command)
   claim result
 
   var after = copy app
   after.obey(command)
-  if command is :undo or after.now == app.now { return proof_only(true) }
+  if after.now == app.now { return proof_only(true) }
 
   spec joins_run = app.is_strolling and is_ordinary_step(command, app.now, after.now)
   after.obey(:undo)
@@ -369,6 +399,20 @@ fn App.saw(edit self) -> List<Move> {
 
   @film = Film.of(shots)
   steps.map(direction => Move.walk(direction))
+}
+
+// A lake as it stands, or none if she hasn't been to it.
+spec fn App.visit_to(self, level_index: Int) -> History? {
+  if level_index == @now.level_index { return History { now: @now, past: @past } }
+  @waiting.get(level_index)
+}
+
+spec fn App.has_lakes_of(self, before: App) -> Bool {
+  every level_index: Int {
+    if before.visit_to(level_index) is some(left) {
+      @visit_to(level_index) is some(found) and identical(found, left)
+    }
+  }
 }
 
 // Leaves this lake waiting, and takes up another where she left it.

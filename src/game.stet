@@ -187,6 +187,18 @@ fn Game.allows(self, move: Move) -> Bool {
   true
 }
 
+fn Game.after(self, move: Move) -> Game? {
+  var trial = copy self
+  trial.play(move) catch _ { return none }
+  trial
+}
+
+// Where these moves lead, or none if one of them is refused.
+pub spec fn Game.after_all(self, moves: [Move]) -> Game? {
+  last = moves.last() else return self
+  (try @after_all(moves[..moves.size - 1])).after(last)
+}
+
 // Whether there's a cell to step onto, ice to plant the stake in, or a free disc under her.
 pub spec fn Game.has_way_on(self) -> Bool {
   can_step = any direction: Direction {

@@ -1,5 +1,6 @@
 // One lake as she left it, with all that can be undone on it.
-import ./game { Move }
+import ./game { Game, Move }
+import ./levels
 import ./position { Position }
 
 // What she did, between one place where undo stops and the next.
@@ -12,20 +13,53 @@ pub data History { now: Position, past: List<Frozen<Change>> = [] }
 
 pub fn History.new(level_index: Int) -> History { History { now: Position.start_of(level_index) } }
 
+pub spec fn History.is_all_on(self, level_index: Int) -> Bool {
+  @now.level_index == level_index
+    and every change in @past { change.before.level_index == level_index }
+}
+
 // All that it takes to make this history again.
 pub fn History.deeds(self) -> List<Deed> { @past.map(change => change.deed) }
 
 // Does each deed in turn from a lake's start, or fails with a Refusal if the rules forbid a move.
 pub fn History.replay(level_index: Int, deeds: [Deed]) -> History {
+  claim if succeeds { result.is_all_on(level_index) }
+
+  // The lake, and each position that undo would bring back, is where legal moves lead from its
+  // start.
+  claim if succeeds {
+    game_after(levels.all[level_index].new_game(), deeds) == result.now.game
+      and result.past.size == deeds.size
+      and every done, change in result.past {
+        game_after(levels.all[level_index].new_game(), deeds[..done]) == change.before.game
+      }
+  }
+
   start = Position.start_of(level_index)
   var history = History { now: start }
-  for deed in deeds {
+  for done, deed in deeds {
+    invariant history.is_all_on(level_index) and history.past.size == done
+    invariant game_after(start.game, deeds[..done]) == history.now.game
+    invariant every earlier, change in history.past {
+      game_after(start.game, deeds[..earlier]) == change.before.game
+    }
+
     history.past.push(Frozen.of(Change { before: history.now, deed }))
     match deed {
-      :moves(moves) => for move in moves { history.now.make(move) }
+      :moves(moves) => history.now.make_all(moves)
       :restart => history.now = start
     }
   }
 
   history
+}
+
+// Where these deeds lead from a lake's start, or none if the rules refuse one of their moves.
+spec fn game_after(start: Game, deeds: [Deed]) -> Game? {
+  last = deeds.last() else return start
+  before = try game_after(start, deeds[..deeds.size - 1])
+  match last {
+    :moves(moves) => before.after_all(moves)
+    :restart => start
+  }
 }

@@ -28,3 +28,5 @@ pub fn Logbook.decode(saved: [u8]) -> Logbook {
   if checksum != crc.crc32(0, body) { fail Damaged {} }
   bytes.try_decode<Logbook>(body) else fail Damaged {}
 }
+
+pub proof fn reads_back(logbook: Logbook) { claim Logbook.decode(logbook.encode()) == logbook }

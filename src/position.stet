@@ -64,6 +64,17 @@ pub fn Position.make(edit self, move: Move) {
   }
 }
 
+pub fn Position.make_all(edit self, moves: [Move]) {
+  claim @level_index == old @level_index
+  claim if succeeds { (old @game).after_all(moves) == @game }
+
+  for made, move in moves {
+    invariant (old @game).after_all(moves[..made]) == @game
+
+    @make(move)
+  }
+}
+
 // A film of a lake's solution, from its start.
 pub fn replay_of(level_index: Int) -> List<Shot> {
   var position = Position.start_of(level_index)

@@ -56,11 +56,42 @@ pub fn App.after_damage() -> App { App { ..App.new(), is_telling_of_damage: true
 
 // Takes up every lake where she left it, or fails with Damaged if no play could have written this.
 pub fn App.from_logbook(logbook: Logbook) -> App {
+  claim if succeeds {
+    result.now.level_index == logbook.level_index and result.has_ordinary_run()
+  }
+
+  // Each lake is where legal moves lead from its start, and has its page's score.
+  claim if succeeds {
+    every index, page in logbook.pages {
+      result.visit_to(index) is some(lake)
+        and lake.follows(levels.all[index].new_game(), page.deeds)
+        and result.best_days.get(index) == page.best_days
+    }
+  }
+
+  // A lake that has no page is at its start.
+  claim if succeeds {
+    every index in logbook.pages.size..levels.all.size {
+      if result.visit_to(index) is some(lake) { lake.follows(levels.all[index].new_game(), []) }
+    }
+  }
+
   level_index = levels.Index.of(logbook.level_index) else fail Damaged {}
   if logbook.pages.size > levels.all.size { fail Damaged {} }
 
   var waiting = Map<Int, History>(), best_days = Map<Int, Int>()
   for index, page in logbook.pages {
+    invariant every done, lake in waiting { done < index and lake.is_all_on(done) }
+    invariant every later: Int {
+      if later >= index { not best_days.has(later) }
+    }
+
+    invariant every done, done_page in logbook.pages[..index] {
+      waiting.get(done) is some(lake)
+        and lake.follows(levels.all[done].new_game(), done_page.deeds)
+        and best_days.get(done) == done_page.best_days
+    }
+
     waiting[index] = History.replay(index, page.deeds) catch _ { fail Damaged {} }
     if page.best_days is some(best) {
       if not 1 <= best <= levels.all[index].new_game().last_day { fail Damaged {} }

@@ -25,15 +25,7 @@ pub fn History.deeds(self) -> List<Deed> { @past.map(change => change.deed) }
 pub fn History.replay(level_index: Int, deeds: [Deed]) -> History {
   claim if succeeds { result.is_all_on(level_index) }
 
-  // The lake, and each position that undo would bring back, is where legal moves lead from its
-  // start.
-  claim if succeeds {
-    game_after(levels.all[level_index].new_game(), deeds) == result.now.game
-      and result.past.size == deeds.size
-      and every done, change in result.past {
-        game_after(levels.all[level_index].new_game(), deeds[..done]) == change.before.game
-      }
-  }
+  claim if succeeds { result.follows(levels.all[level_index].new_game(), deeds) }
 
   start = Position.start_of(level_index)
   var history = History { now: start }
@@ -52,6 +44,13 @@ pub fn History.replay(level_index: Int, deeds: [Deed]) -> History {
   }
 
   history
+}
+
+// Whether the lake, and each position that undo would bring back, is where these deeds lead.
+pub spec fn History.follows(self, start: Game, deeds: [Deed]) -> Bool {
+  game_after(start, deeds) == @now.game
+    and @past.size == deeds.size
+    and every done, change in @past { game_after(start, deeds[..done]) == change.before.game }
 }
 
 // Where these deeds lead from a lake's start, or none if the rules refuse one of their moves.

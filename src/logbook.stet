@@ -29,4 +29,9 @@ pub fn Logbook.decode(saved: [u8]) -> Logbook {
   bytes.try_decode<Logbook>(body) else fail Damaged {}
 }
 
-pub proof fn reads_back(logbook: Logbook) { claim Logbook.decode(logbook.encode()) == logbook }
+// What's written is never taken for damaged, and reads back the same.
+pub fn reads_back(logbook: Logbook) -> Bool {
+  claim succeeds and result
+
+  Logbook.decode(logbook.encode()) == logbook
+}

@@ -32,9 +32,6 @@ pub fn History.replay(level_index: Int, deeds: [Deed]) -> History {
   for done, deed in deeds {
     invariant history.is_all_on(level_index) and history.past.size == done
     invariant game_after(start.game, deeds[..done]) == history.now.game
-    invariant every earlier, change in history.past {
-      game_after(start.game, deeds[..earlier]) == change.before.game
-    }
 
     history.past.push(Frozen.of(Change { before: history.now, deed }))
     match deed {

@@ -17,6 +17,8 @@ None.
 11. She comes back to exactly what she left, and any mistake that she could have undone then, she can undo now.
 12. Whatever has happened to the logbook, the game never opens on a position that the rules couldn't reach.
 13. Nothing that she does on one lake changes another, and no best score gets worse.
+14. One press of Space hauls in one load at most, and costs no day.
+15. One undo takes back a whole press of Space, walk and haul together, even after the game is reopened.
 
 ## Other rules that a player would notice
 - The shore has winches, each with a hook two cells out on the lake. When the keeper steps onto a winch, it hauls in whatever is on its hook. Hauling is never part of a turn.
@@ -30,7 +32,11 @@ None.
 - At the thaw she's drawn on the nearest cell of plain shore, not a winch, by straight-line distance from where she stood. A tie goes to the topmost, and then the leftmost. No stake, rope or circle is drawn, and undo shows her back where she stood.
 - Once a disc has turned on the last day, the advice warns that planting will bring the thaw, even while she's somewhere that the stake won't go in. A refusal, or else a load on a hook, goes on the line above it in its own color, and other advice gives way. It isn't shown after a win, while she's stranded or over a solution.
 - Par is the quickest solution that's known, and may not be the quickest there is. Matching it earns a star.
-- Space never steps onto thin ice or a winch. While she's on thin ice it does nothing, and asks her to step off, as the advice that counts the rim does. With no stake, it asks for that first. From a winch it goes to the nearest uncut rim, and leaves any that she could only have reached by stepping off another way.
+- Space never steps onto thin ice. While she's on thin ice it does nothing, even with a load on a hook, and asks her to step off, as the advice that counts the rim does. With no stake and no load on a hook, it asks for the stake first.
+- Sawing comes first: a press of Space that has rim to saw hauls nothing, and never steps onto a winch. From a winch it goes to the nearest uncut rim, and leaves any that she could only have reached by stepping off another way.
+- With a load on a hook and no rim that she can reach to saw, Space walks her to that hook's winch by the shortest way that keeps off thin ice. The way may cross a boat, or a winch whose hook is empty. Of two such winches she goes to the one that's fewer steps away, and a tie goes to the topmost winch, and then the leftmost. After the thaw it does nothing.
+- If she has no such way, even if there's one over thin ice, Space is refused with "She can't get to the winch."
+- The advice about a load on a hook offers Space exactly while a press would haul.
 - Undo takes back a run of ordinary steps, or one press of Space, as a whole. A step onto or off thin ice, or one that hauls in a load, is taken back by itself, and steps that follow an undo begin a new run. It also takes back a restart, but not a change of lake or a best score.
 - Each lake waits as she left it, even if won or thawed, with its own undo history. Steps begin a new run when she comes back, from another lake or by reopening the game. Picking the lake that she's on from the list isn't leaving it.
 - She's stranded when the lake is neither won nor thawed, and every step, planting and turn would be refused. Any move that's allowed counts, however useless. The advice then says only that, even when a key is refused. A solution that's being watched isn't play, and keeps its own caption.

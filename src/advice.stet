@@ -58,7 +58,7 @@ fn news(app: App) -> Advice? {
   }
 
   if app.refusal is some(refusal) { return Advice { text: refusal.message, mood: :bad } }
-  if has_load_on_hook(app.now.game) {
+  if app.now.game.lake.has_load_on_hook() {
     return Advice { text: "It's on the hook. Walk onto the winch to haul it in.", mood: :good }
   }
 
@@ -90,10 +90,6 @@ fn praise(app: App) -> Text {
   }
 
   "All ashore in {days.with_noun("day", "days")}. {verdict}\n{onward}"
-}
-
-fn has_load_on_hook(game: Game) -> Bool {
-  grid.spots.any(spot => game.lake.hook_of(spot) is some(hook) and game.lake.at(hook).is_load())
 }
 
 fn on_circle(game: Game, circle: Disc) -> Advice {

@@ -95,6 +95,13 @@ pub fn Lake.hook_of(self, winch: Spot) -> Spot? {
   none
 }
 
+// Whether there's a winch at this spot, with a hut or a boat on its hook.
+pub fn Lake.has_loaded_winch_at(self, spot: Spot) -> Bool {
+  @hook_of(spot) is some(hook) and @at(hook).is_load()
+}
+
+pub fn Lake.has_load_on_hook(self) -> Bool { grid.spots.any(spot => @has_loaded_winch_at(spot)) }
+
 // The spot two cells from a winch in this direction, unless the cable would lie on land.
 spec fn Lake.hook_toward(self, winch: Spot, direction: Direction) -> Spot? {
   near = try winch.step(direction)

@@ -1,10 +1,14 @@
-// Finds the keeper's way round a circle, so that the player doesn't have to steer every step.
+// Finds the keeper's way round a circle or to a winch, so that the player doesn't have to steer
+// every step.
 import math { tau }
 import ./game { Game }
 import ./grid { Direction, Disc, Spot }
 import ./lake { Lake }
 
 type Trail { end: Spot, steps: List<Direction> }
+
+// Where a trail is to lead: to ice that's still to be sawn, or to a winch with a load on its hook.
+type Goal = cut(Disc) | winch
 
 // The steps that saw all of the rim that she can reach safely, clockwise where there's a choice.
 pub fn around_rim(game: Game) -> List<Direction> {
@@ -31,38 +35,65 @@ pub fn around_rim(game: Game) -> List<Direction> {
   steps
 }
 
-// Breaking thin ice and hauling in a load can't be taken back, so they're left to the player.
-fn is_safe(lake: Lake, spot: Spot) -> Bool { lake.at(spot) is :ice | :sawn | :shore | :boat }
-
 // The shortest safe trail to ice that's still to be sawn.
 fn next_cut(game: Game, circle: Disc) -> Trail? {
   claim if result is some(trail) { trail.is_firm(game) }
 
-  var seen = Set.of([game.keeper]), trails: List<Trail> = [Trail { end: game.keeper, steps: [] }]
+  shortest_trails(game, :cut(circle))
+    .min_by(trail => clockwise_angle(circle, game.keeper, trail.end))
+}
+
+// The shortest safe way to a winch that has a load on its hook, or none if she can't get to one.
+// Of winches that are as near, it goes to the topmost, and then the leftmost.
+pub fn to_winch(game: Game) -> List<Direction>? {
+  if game.is_on_thin_ice() { return none }  // Any step would sink it.
+
+  shortest_trails(game, :winch).min_by(trail => (trail.end.y, trail.end.x))?.steps
+}
+
+// Breaking thin ice is left to the player, and she keeps off the winches while she's sawing.
+fn Goal.is_safe(self, lake: Lake, spot: Spot) -> Bool {
+  lake.at(spot) is :ice | :sawn | :shore | :boat or (self is :winch and lake.at(spot) is :winch)
+}
+
+fn Goal.is_at(self, lake: Lake, spot: Spot) -> Bool {
+  match self {
+    :cut(circle) => circle.has_on_rim(spot) and lake.at(spot) is :ice
+    :winch => lake.has_loaded_winch_at(spot)
+  }
+}
+
+// A safe trail to each of the goals that are the fewest steps away. Only a step saws or hauls, so
+// to reach a goal that she's standing on, she has to leave it and come back.
+fn shortest_trails(game: Game, goal: Goal) -> List<Trail> {
+  claim every trail in result {
+    if goal is :cut(_) { trail.is_firm(game) }
+  }
+
+  var seen = Set<Spot>(), trails: List<Trail> = [Trail { end: game.keeper, steps: [] }]
   while not trails.is_empty() {
-    invariant every trail in trails { trail.is_firm(game) }
+    invariant every trail in trails {
+      if goal is :cut(_) { trail.is_firm(game) }
+    }
 
     var longer = List<Trail>()
     for trail in trails {
       for direction in Direction.all {
         end = trail.end.step(direction) else continue
-        if is_safe(game.lake, end) and not seen.has(end) {
+        if goal.is_safe(game.lake, end) and not seen.has(end) {
           seen.add(end)
           longer.push(Trail { end, steps: trail.steps + [direction] })
         }
       }
     }
 
-    arrivals =
-      longer.filter(trail => circle.has_on_rim(trail.end) and game.lake.at(trail.end) is :ice)
-    if arrivals.min_by(trail => clockwise_angle(circle, game.keeper, trail.end)) is some(best) {
-      return best
-    }
+    arrivals = longer.filter(trail => goal.is_at(game.lake, trail.end))
+    if not arrivals.is_empty() { return arrivals }
 
     trails = longer
   }
 
-  none
+  []
 }
 
 fn clockwise_angle(circle: Disc, from: Spot, to: Spot) -> F64 {

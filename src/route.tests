@@ -135,3 +135,96 @@ test "from wherever she has wandered to, she saws just the rim that she can reac
     expect after.lake == expected
   }
 }
+
+// Where she ends up after the walk to a winch, and how many steps it takes.
+fn winch_walk(game: Game) -> (Int, Int, Int)? {
+  steps = try to_winch(game)
+  var after = copy game
+  for direction in steps { after.play(:walk(direction)) }
+  (after.keeper.x, after.keeper.y, steps.size)
+}
+
+test "she goes round a hut to its winch, and straight across a boat" {
+  expect winch_walk(game_on(".H.W\n...,", 0, 0)) == (3, 0, 5)
+  expect winch_walk(game_on(".B.W\n...,", 0, 0)) == (3, 0, 3)
+}
+
+test "she takes a longer way to the winch to keep off thin ice" {
+  expect winch_walk(game_on(".B=W\n...,", 0, 0)) == (3, 0, 5)
+}
+
+test "there's no way to a winch over water or thin ice, or off thin ice" {
+  expect to_winch(game_on(each(".B~W", ".B=W", ".H.W"), 0, 0)) is none
+
+  var game = game_on(".=B.W", 0, 0)
+  play(edit game, ">")
+  expect to_winch(game) is none
+}
+
+test "a winch with an empty hook is no goal, but she may cross it" {
+  expect to_winch(game_on("...W", 0, 0)) is none
+  expect winch_walk(game_on(",W,,\n#~#,\n#~#,\n#B.W", 0, 0)) == (3, 3, 6)
+}
+
+test "of two winches she goes to the one that's fewer steps away, however near the other looks" {
+  expect winch_walk(game_on("W.B..B.W", 4, 0)) == (7, 0, 3)
+  expect winch_walk(game_on("W.B..H.W\n,......,", 4, 0)) == (0, 0, 4)
+}
+
+test "a tie between winches goes to the topmost, and then the leftmost" {
+  expect winch_walk(game_on("W.B.B.W", 3, 0)) == (0, 0, 3)
+  expect winch_walk(game_on("###..B.W\nW.B..###", 3, 0)) == (7, 0, 4)
+
+  // It's the winch's place that counts, and not its hook's.
+  expect winch_walk(game_on("##B\n##.\nW,W\n.##\nB##", 1, 2)) == (0, 2, 1)
+}
+
+test "if she starts on a winch with a load on its hook, she steps off it and back" {
+  expect winch_walk(game_on("H.W", 2, 0)) == (2, 0, 2)
+}
+
+// The winch that she should go to and how far off it is, found the slow way: by making every step
+// in every game that fewer steps lead to, until one of them hauls something in.
+fn nearest_haul(game: Game) -> (Int, Int, Int)? {
+  var games: List<Game> = [game]
+  for steps in 1..=64 {
+    var further = List<Game>()
+    for before in games {
+      for direction in Direction.all {
+        var after = copy before
+        after.play(:walk(direction)) catch _ { continue }
+        breaks_ice = [before, after].any(at => at.lake.at(at.keeper) is :cracked)
+        if not breaks_ice and not further.any(other => other.keeper == after.keeper) {
+          further.push(after)
+        }
+      }
+    }
+
+    hauled = further.filter(after => after.huts != game.huts or after.boats != game.boats)
+    for spot in grid.spots {
+      if hauled.any(after => after.keeper == spot) { return (spot.x, spot.y, steps) }
+    }
+
+    games = further
+  }
+
+  none
+}
+
+test "from anywhere, she goes to the nearest winch that has a load, by the shortest way" (
+  seed: u64,
+) {
+  var rng = random.new(seed), pond = lake_of("")
+  others: List<lake.Cell> = [:thin, :boat, :boat, :shore, :winch, :winch, :hole, :hut, :rock]
+  for spot in grid.spots.filter(spot => spot.x < 8 and spot.y < 8) {
+    pond.set(spot, if rng.below(3) == 0 { :ice } else { others[rng.below(others.size)] })
+  }
+
+  for _ in 0..5 {
+    start = Spot { x: rng.below(8), y: rng.below(8) }
+    if not pond.at(start).bears_keeper or pond.at(start) is :thin { continue }
+
+    game = Game.new(pond, start, last_day: 1)
+    expect winch_walk(game) == nearest_haul(game)
+  }
+}

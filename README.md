@@ -11,7 +11,7 @@ It needs a UTF-8 terminal of at least 80 by 24, and looks best with 256 colors o
 |-|-|
 | arrows, or `h` `j` `k` `l` | Walk. She saws each cell of the rim that she steps on |
 | `1` `2` `3` | Plant the stake where she stands, with a rope of that length |
-| Space | Saw all of the rim that she can reach on firm ice. If she's on thin ice, step off it first |
+| Space | Saw all of the rim that she can reach on firm ice. If there's none, and a load is on a hook, walk to its winch and haul it in. She keeps off thin ice, so if she's on it, step off first |
 | `z` `x` | Give the disc under her a quarter turn, counterclockwise or clockwise |
 | `u` `r` | Undo, or restart the lake. Each lake has its own undo history |
 | `n` `p` | Go to the next lake, or the previous one. Each waits as she left it |
@@ -19,7 +19,7 @@ It needs a UTF-8 terminal of at least 80 by 24, and looks best with 256 colors o
 | `w` | Watch a solution |
 | `?` `q` | Help, or quit |
 
-Carry each hut and boat onto a green hook, and then walk onto its winch to haul it in. To win the first lake, type `kllllllllj2`, then Space, and then `xxllllkl`.
+Carry each hut and boat onto a green hook, and then walk onto its winch to haul it in, or let Space take her there. To win the first lake, type `kllllllllj2`, then Space, then `xx`, and Space again.
 
 The game says when she's stranded with no move at all, but not when a lake can no longer be won.
 

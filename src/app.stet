@@ -11,7 +11,7 @@ import ./route
 
 pub type Command =
   | play(Move)
-  | saw
+  | saw  // or haul in a load, if there's nothing to saw
   | undo
   | watch
   | help
@@ -237,7 +237,7 @@ pub fn App.obey(edit self, command: Command) {
       @film = Film.of(@play(move))
       :moves([move])
     }
-    :saw => :moves(@saw())
+    :saw => :moves(@run_errand())
     :restart => {
       @now = Position.start_of(@now.level_index)
       :restart
@@ -402,28 +402,18 @@ spec fn is_sawing(before: Game, after: Game) -> Bool {
     }
 }
 
-// Walks her round the rim, and returns the steps that she took.
-fn App.saw(edit self) -> List<Move> {
-  claim is_sawing(old @now.game, @now.game)
-  claim if (old @now.game).is_on_thin_ice() { identical(@now, old @now) }
-  claim @keeps_best_scores(old self, has_moved: false)
-
-  if @now.game.circle is none {
-    @refusal = :no_stake
-  } else if @now.game.is_on_thin_ice() {
-    @refusal = :on_thin_ice
+// Walks her round the rim or to a winch, and returns the steps that she took.
+fn App.run_errand(edit self) -> List<Move> {
+  steps = match route.next_errand(@now.game) {
+    :saw(steps) | :haul(steps) => steps
+    :refused(refusal) => {
+      @refusal = refusal
+      return []
+    }
   }
 
   var shots = List<Shot>()
-  steps = route.around_rim(@now.game)
-  spec start = @now.game
-  for taken, direction in steps {
-    invariant is_sawing(start, @now.game)
-    invariant if start.status() is :working {
-      route.end_of_firm_walk(start.lake, start.keeper, steps[..taken]) == @now.game.keeper
-    }
-
-    proof route.walk_begins_firmly(start.lake, start.keeper, steps, taken + 1)
+  for direction in steps {
     shots.push(@now.shot())
     shots.append(@play(:walk(direction)))
   }

@@ -1,4 +1,5 @@
 import random
+import ./grid
 import ./helpers { game_on }
 
 fn App.type_moves(edit self, moves: Str) {
@@ -64,6 +65,40 @@ test "hauling in a hut or a boat is undone apart from the steps around it" {
   var app = App { now: Position { level_index: 0, game } }
   app.expect_undone_singly(["v", "v", "vv^^^^"])
   expect app.now.game.huts.ashore + app.now.game.boats.ashore == 1
+}
+
+fn app_with(drawing: Str, x: Int, y: Int) -> App {
+  App { now: Position { level_index: 0, game: game_on(drawing, x, y) } }
+}
+
+test "a haul by Space needs no stake, and is undone apart from the steps around it" {
+  var app = app_with(",,,,\nW.H.\n,,,,", 3, 0), seen = List<Position>()
+  for command in [Command.play(:walk(:south)), :saw, :play(:walk(:south))] {
+    seen.push(app.now)
+    app.obey(command)
+  }
+
+  expect app.now.game.huts.ashore == 1
+  for earlier in reverse seen {
+    app.obey(:undo)
+    expect app.now == earlier
+  }
+}
+
+test "Space hauls when the only rim that's left is out of her reach" {
+  var app = app_with(".~.\n~.~\n~B~\n~.~\n~W~", 1, 1)
+  app.type_moves("1")
+  app.obey(:saw)
+  expect app.now.game.boats.ashore == 1 and app.now.game.keeper == grid.Spot { x: 1, y: 4 }
+}
+
+test "Space won't cross thin ice or leave it, even to haul" {
+  var app = app_with(".=B.W", 0, 0)
+  (moves, refusal) = each(("", Refusal.cut_off), (">", :on_thin_ice), ("1>", :on_thin_ice))
+  app.type_moves(moves)
+  before = app.history_of(0)
+  app.obey(:saw)
+  expect app.refusal == refusal and app.history_of(0) == before
 }
 
 test "steps that follow an undo begin a new run" {

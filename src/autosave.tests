@@ -126,6 +126,18 @@ test "a restart can still be undone after she reopens the game, and keeps her be
   })
 }
 
+test "a win by Space is saved, and one undo takes back the whole press after she reopens" {
+  with_state_folder(() => {
+    game = reopen_after("kllllllllj2_xx_")
+    opened = screen_of(game)
+    expect opened.contains("All ashore in 1 day.") and opened.contains("★ best 1")
+    expect keeper_on(opened) == (15, 5)
+    undone = press(game, "u")
+    expect keeper_on(undone) == (10, 6) and hut_on(undone) == (13, 5)
+    expect undone.contains("★ best 1")
+  })
+}
+
 test "an undo or a change of lake is saved too" {
   with_state_folder(() => {
     quit(reopen_after("lll1"), after: "uu")

@@ -11,6 +11,7 @@ pub table Refusal | message: Str {
   soft_ground     | "The stake only holds in firm ice."
   no_stake        | "Plant the stake first, with 1, 2 or 3."
   on_thin_ice     | "She's on thin ice. Step off it yourself first."
+  cut_off         | "She can't get to the winch."
   aground         | "There's rock or shore in this circle, so it can never turn."
   uncut           | "The disc won't turn until its whole rim is cut."
   off_disc        | "Step onto the disc to turn it."

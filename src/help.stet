@@ -8,7 +8,7 @@ const story = "Bring every hut and boat ashore before the thaw. None of them can
 const keys: List<(Text, Text)> = [
   ("←↑↓→ hjkl", "Walk. She saws each cell of the rim that she steps on."),
   ("1 2 3", "Plant the stake, with a rope of that length. Old cuts refreeze."),
-  ("Space", "Saw all of the rim that she can reach on firm ice."),
+  ("Space", "Saw the rim on firm ice, or else walk to the winch and haul a load."),
   ("z x", "Turn the disc under her: z counterclockwise, x clockwise."),
   ("u r", "Undo, or restart the lake."),
   ("n p", "Go to the next lake, or the previous one."),

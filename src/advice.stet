@@ -18,6 +18,16 @@ const stranded = Advice {
   mood: :bad,
 }
 
+const haul_on_foot = Advice {
+  text: "It's on the hook. Walk onto the winch to haul it in.",
+  mood: :good,
+}
+
+const haul_by_space = Advice {
+  text: "It's on the hook. Walk onto the winch, or press Space, to haul it in.",
+  mood: :good,
+}
+
 // Each piece of advice starts a new line.
 pub fn for_app(app: App) -> List<Advice> {
   // In play, it says that she's stranded exactly when she has no move, and then says nothing else.
@@ -59,7 +69,7 @@ fn news(app: App) -> Advice? {
 
   if app.refusal is some(refusal) { return Advice { text: refusal.message, mood: :bad } }
   if app.now.game.lake.has_load_on_hook() {
-    return Advice { text: "It's on the hook. Walk onto the winch to haul it in.", mood: :good }
+    return if route.next_errand(app.now.game) is :haul(_) { haul_by_space } else { haul_on_foot }
   }
 
   none

@@ -62,3 +62,15 @@ test "the thaw never comes unannounced, and the warning is never a false alarm" 
     expect lines.size <= 2
   }
 }
+
+fn loads_ashore(app: App) -> Int { app.now.game.huts.ashore + app.now.game.boats.ashore }
+
+test "the advice offers Space exactly when a press would haul, unless it gives a refusal" (
+  seed: u64,
+) {
+  for app in late_play(seed).filter(app => app.refusal is none) {
+    is_offered =
+      lines_for(app).has("It's on the hook. Walk onto the winch, or press Space, to haul it in.")
+    expect loads_ashore(after(app, [:saw])) == loads_ashore(app) + (if is_offered { 1 } else { 0 })
+  }
+}

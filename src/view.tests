@@ -166,13 +166,14 @@ test "the thaw comes when the days run out" {
 // On the first lake, this frees a disc around the hut on the last day.
 const last_disc = "klllj1 xhk1 xhk1 xhkklllllj2 "
 const last_day_warning = "This is the last day. Plant the stake again, and the thaw comes."
+const space_hauls = "It's on the hook. Walk onto the winch, or press Space, to haul it in."
+const only_walking_hauls = "It's on the hook. Walk onto the winch to haul it in."
 
 test "the last day's warning stays, under a load on the hook or a refusal, until she wins" {
   var player = Player.new()
   expect player.advice_after(last_disc) == ["The disc is free. Turn it with z or x."]
   expect player.press("").contains("Day 4 of 4")
-  expect player.advice_after("xx")
-    == ["It's on the hook. Walk onto the winch to haul it in.", last_day_warning]
+  expect player.advice_after("xx") == [space_hauls, last_day_warning]
   expect player.advice_after("klll")
     == ["The hut won't budge. Nothing here can be pushed.", last_day_warning]
   expect player.advice_after("jlllk") == [
@@ -214,7 +215,7 @@ const first_hook = "kllllllllj2_xx"
 test "Space walks her to the winch and wins the lake, and one undo takes that back" {
   var player = Player.new()
   _ = player.play(first_hook)
-  expect player.is_at(10, 6)
+  expect player.is_at(10, 6) and player.advice_after("") == [space_hauls]
 
   won = player.play("_")
   expect player.is_at(15, 5) and won.contains("All ashore in 1 day.") and won.contains("★ best 1")
@@ -241,14 +242,17 @@ test "the player sees each of her steps to the winch, and then the haul" {
 test "a press of Space that has rim to saw hauls nothing, and the next one does" {
   var player = Player.new()
   expect player.play("{first_hook}1").contains("Day 2 of 4")
+  expect player.advice_after("") == [only_walking_hauls]
   expect player.play("_").contains("Huts 0/1") and player.is_at(11, 5)
+  expect player.advice_after("") == [space_hauls]
   won = player.play("_")
   expect won.contains("All ashore") and won.contains("best 2") and not won.contains("★")
 }
 
 test "Space can win on the last day" {
   var player = Player.new()
-  expect player.play("{last_disc}xx_").contains("All ashore in 4 days.")
+  expect player.advice_after("{last_disc}xx") == [space_hauls, last_day_warning]
+  expect player.play("_").contains("All ashore in 4 days.")
 }
 
 test "after the thaw, Space leaves a load on its hook" {
@@ -284,6 +288,7 @@ test "with no way to the winch, Space is refused, and changes nothing" {
   _ = player.play(adrift[..adrift.size - 1])
   before_turn = player.app.now
   expect player.play("x").contains("The Floe") and player.is_at(7, 3)
+  expect player.advice_after("") == [only_walking_hauls]
   before = player.app.now
 
   expect player.advice_after(" ") == ["She can't get to the winch."] and player.app.now == before

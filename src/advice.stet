@@ -63,6 +63,12 @@ pub fn for_app(app: App) -> List<Advice> {
 
 // What she needs to hear before anything else. It fits on one line.
 fn news(app: App) -> Advice? {
+  // Unless there's other news, it offers Space exactly while a press would haul.
+  claim if route.next_errand(app.now.game) returns errand {
+    (result == haul_by_space)
+      == (not app.is_telling_of_damage and app.refusal is none and errand is :haul(_))
+  }
+
   if app.is_telling_of_damage {
     return Advice { text: "The logbook was damaged, so it's been set aside.", mood: :bad }
   }

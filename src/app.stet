@@ -4,6 +4,7 @@ import ./film { Film, Shot }
 import ./game { Game, Move, Refusal }
 import ./grid { Spot }
 import ./history { Change, Deed, History }
+import ./lake { Cell }
 import ./levels { Level }
 import ./logbook { Damaged, Logbook, Page }
 import ./position { Position }
@@ -219,15 +220,25 @@ pub fn App.obey(edit self, command: Command) {
 
   claim if (old self).has_ordinary_run() { @has_ordinary_run() }
 
-  // Space only walks and saws, so it never cracks or sinks thin ice.
-  claim if command is :saw { is_sawing(old @now.game, @now.game) }
+  // Space only walks and saws, unless its errand is to haul, and then it does haul.
+  claim if command is :saw { is_errand(old @now.game, @now.game) }
+
+  // Sawing comes first, and there's no hauling without a load on a hook.
+  claim if command is :saw
+      and (not route.around_rim(old @now.game).is_empty()
+        or not (old @now.game.lake).has_load_on_hook()) {
+    is_sawing(old @now.game, @now.game)
+  }
+
+  // Whatever it does, it costs no day, hauls one load at most, and never cracks or sinks thin ice.
+  claim if command is :saw { does_no_harm(old @now.game, @now.game) }
 
   // On thin ice it does nothing at all.
   claim if command is :saw and (old @now.game.lake).at(old @now.game.keeper) is :thin | :cracked {
     identical(@now, old @now)
   }
 
-  claim @keeps_best_scores(old self, has_moved: command is :play(_))
+  claim @keeps_best_scores(old self, has_moved: command is :play(_) | :saw)
 
   @refusal = none
   @back_to_game()
@@ -373,6 +384,20 @@ fn App.play(edit self, move: Move) -> List<Shot> {
         or is_sawing(old @now.game, @now.game))
   }
 
+  // So is a step onto a winch, which also hauls in any load that's on its hook.
+  claim if (old @now.game).status() is :working
+      and not (old @now.game).is_on_thin_ice()
+      and move is :walk(direction)
+      and (old @now.game.keeper).step(direction) is some(next)
+      and (old @now.game.lake).at(next) is :winch {
+    @now.game.keeper == next
+      and if (old @now.game.lake).has_loaded_winch_at(next) {
+        is_hauling(old @now.game, @now.game)
+      } else {
+        is_sawing(old @now.game, @now.game)
+      }
+  }
+
   shots = @now.play(move) catch refusal {
     @refusal = refusal
     return []
@@ -392,19 +417,53 @@ spec fn is_sawing(before: Game, after: Game) -> Bool {
     and after.has_turned_today == before.has_turned_today
     and after.huts == before.huts
     and after.boats == before.boats
+    and every spot: Spot { is_at_most_sawn(before, after, spot) }
+}
+
+spec fn is_at_most_sawn(before: Game, after: Game, spot: Spot) -> Bool {
+  (was, now) = (before.lake.at(spot), after.lake.at(spot))
+  now == was
+    or (was is :ice and now is :sawn and before.circle is some(circle) and circle.has_on_rim(spot))
+}
+
+// Whether she has walked to a winch, and the load that was on its hook is now ashore.
+spec fn is_hauling(before: Game, after: Game) -> Bool {
+  hook = before.lake.hook_of(after.keeper) else return false
+  load = before.lake.at(hook)
+  load is :hut | :boat
+    and after.day == before.day
+    and after.circle == before.circle
+    and after.has_turned_today == before.has_turned_today
+    and after.huts.ashore == before.huts.ashore + (if load is :hut { 1 } else { 0 })
+    and after.boats.ashore == before.boats.ashore + (if load is :boat { 1 } else { 0 })
+    and after.lake.at(hook) == (if load is :hut { Cell.ice } else { Cell.hole })
+    and every spot: Spot { spot == hook or is_at_most_sawn(before, after, spot) }
+}
+
+spec fn is_errand(before: Game, after: Game) -> Bool {
+  match route.next_errand(before) {
+    :saw(_) => is_sawing(before, after)
+    :haul(_) => is_hauling(before, after)
+    :refused(_) => after == before
+  }
+}
+
+spec fn does_no_harm(before: Game, after: Game) -> Bool {
+  after.day == before.day
+    and after.huts.ashore + after.boats.ashore <= before.huts.ashore + before.boats.ashore + 1
     and every spot: Spot {
-      (was, now) = (before.lake.at(spot), after.lake.at(spot))
-      now == was
-        or (was is :ice
-          and now is :sawn
-          and before.circle is some(circle)
-          and circle.has_on_rim(spot))
+      if before.lake.at(spot) is :thin | :cracked { after.lake.at(spot) == before.lake.at(spot) }
     }
 }
 
 // Walks her round the rim or to a winch, and returns the steps that she took.
 fn App.run_errand(edit self) -> List<Move> {
-  steps = match route.next_errand(@now.game) {
+  claim is_errand(old @now.game, @now.game)
+  claim if (old @now.game).is_on_thin_ice() { identical(@now, old @now) }
+  claim @keeps_best_scores(old self, has_moved: true)
+
+  errand = route.next_errand(@now.game)
+  steps = match errand {
     :saw(steps) | :haul(steps) => steps
     :refused(refusal) => {
       @refusal = refusal
@@ -413,7 +472,31 @@ fn App.run_errand(edit self) -> List<Move> {
   }
 
   var shots = List<Shot>()
-  for direction in steps {
+  spec start = @now.game
+  prove if errand is :saw(_) {
+    route.end_of_way(start.lake, start.keeper, steps)
+      == route.end_of_firm_walk(start.lake, start.keeper, steps)
+  } by {
+    route.firm_walk_is_a_way(start.lake, start.keeper, steps)
+  }
+
+  for taken, direction in steps {
+    invariant if errand is :haul(_) and taken == steps.size {
+      is_hauling(start, @now.game)
+    } else {
+      is_sawing(start, @now.game)
+    }
+
+    invariant @now.game.last_day == start.last_day
+    invariant @keeps_best_scores(old self, has_moved: true)
+    invariant if start.status() is :working {
+      route.end_of_way(start.lake, start.keeper, steps[..taken]) == @now.game.keeper
+    }
+
+    proof route.way_begins_safely(start.lake, start.keeper, steps, taken + 1)
+    proof route.way_begins_safely(start.lake, start.keeper, steps, min(taken + 2, steps.size))
+    spec next = @now.game.keeper.step(direction) else @now.game.keeper
+    proof lake.hooks_depend_only_on_land(start.lake, @now.game.lake, next)
     shots.push(@now.shot())
     shots.append(@play(:walk(direction)))
   }

@@ -100,7 +100,12 @@ pub fn Lake.has_loaded_winch_at(self, spot: Spot) -> Bool {
   @hook_of(spot) is some(hook) and @at(hook).is_load()
 }
 
-pub fn Lake.has_load_on_hook(self) -> Bool { grid.spots.any(spot => @has_loaded_winch_at(spot)) }
+pub fn Lake.has_load_on_hook(self) -> Bool {
+  claim result == any spot: Spot { @hook_of(spot) is some(hook) and @at(hook) is :hut | :boat }
+
+  proof grid.spots_are_listed()
+  grid.spots.any(spot => @has_loaded_winch_at(spot))
+}
 
 // The spot two cells from a winch in this direction, unless the cable would lie on land.
 spec fn Lake.hook_toward(self, winch: Spot, direction: Direction) -> Spot? {

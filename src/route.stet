@@ -15,6 +15,12 @@ pub type Errand = saw(List<Direction>) | haul(List<Direction>) | refused(Refusal
 
 // Sawing comes first, and then a load that's on a hook.
 pub fn next_errand(game: Game) -> Errand {
+  claim if game.is_on_thin_ice() { result is :refused(_) }
+  claim if result is :saw(steps) { end_of_firm_walk(game.lake, game.keeper, steps) is not none }
+  claim if result is :haul(steps) {
+    game.status() is :working and around_rim(game).is_empty() and leads_to_haul(game, steps)
+  }
+
   has_load_waiting = game.status() is :working and game.lake.has_load_on_hook()
   if game.circle is none and not has_load_waiting { return :refused(:no_stake) }
   if game.is_on_thin_ice() { return :refused(:on_thin_ice) }
@@ -60,6 +66,8 @@ fn next_cut(game: Game, circle: Disc) -> Trail? {
 // The shortest safe way to a winch that has a load on its hook, or none if she can't get to one.
 // Of winches that are as near, it goes to the topmost, and then the leftmost.
 fn to_winch(game: Game) -> List<Direction>? {
+  claim if result is some(steps) { leads_to_haul(game, steps) }
+
   if game.is_on_thin_ice() { return none }  // Any step would sink it.
 
   shortest_trails(game, :winch).min_by(trail => (trail.end.y, trail.end.x))?.steps
@@ -80,15 +88,11 @@ fn Goal.is_at(self, lake: Lake, spot: Spot) -> Bool {
 // A safe trail to each of the goals that are the fewest steps away. Only a step saws or hauls, so
 // to reach a goal that she's standing on, she has to leave it and come back.
 fn shortest_trails(game: Game, goal: Goal) -> List<Trail> {
-  claim every trail in result {
-    if goal is :cut(_) { trail.is_firm(game) }
-  }
+  claim every trail in result { trail.is_safe(game, goal) and trail.reaches(game, goal) }
 
   var seen = Set<Spot>(), trails: List<Trail> = [Trail { end: game.keeper, steps: [] }]
   while not trails.is_empty() {
-    invariant every trail in trails {
-      if goal is :cut(_) { trail.is_firm(game) }
-    }
+    invariant every trail in trails { trail.is_safe(game, goal) and not trail.reaches(game, goal) }
 
     var longer = List<Trail>()
     for trail in trails {
@@ -136,6 +140,32 @@ spec fn Trail.is_firm(self, game: Game) -> Bool {
   end_of_firm_walk(game.lake, game.keeper, @steps) == @end
 }
 
+// Where these steps lead, or none unless each of them lands on a firm spot or a winch, and none
+// goes on past a winch that has a load.
+pub spec fn end_of_way(lake: Lake, start: Spot, steps: [Direction]) -> Spot? {
+  last = steps.last() else return start
+  previous = try end_of_way(lake, start, steps[..steps.size - 1])
+  if steps.size > 1 and lake.has_loaded_winch_at(previous) { return none }
+
+  end = try previous.step(last)
+  if is_firm(lake, end) or lake.at(end) is :winch { end } else { none }
+}
+
+// Whether the last of these steps, and no other, hauls in a load.
+pub spec fn leads_to_haul(game: Game, steps: [Direction]) -> Bool {
+  steps.size > 0
+    and end_of_way(game.lake, game.keeper, steps) is some(winch)
+    and game.lake.has_loaded_winch_at(winch)
+}
+
+spec fn Trail.is_safe(self, game: Game, goal: Goal) -> Bool {
+  if goal is :winch { end_of_way(game.lake, game.keeper, @steps) == @end } else { @is_firm(game) }
+}
+
+spec fn Trail.reaches(self, game: Game, goal: Goal) -> Bool {
+  @steps.size > 0 and goal.is_at(game.lake, @end)
+}
+
 spec fn is_as_firm(a: Lake, b: Lake) -> Bool {
   every spot: Spot { is_firm(a, spot) == is_firm(b, spot) }
 }
@@ -143,4 +173,14 @@ spec fn is_as_firm(a: Lake, b: Lake) -> Bool {
 pub proof fn walk_begins_firmly(lake: Lake, start: Spot, steps: [Direction], count: Int) {
   require end_of_firm_walk(lake, start, steps) is not none, 0 <= count <= steps.size
   claim end_of_firm_walk(lake, start, steps[..count]) is not none
+}
+
+pub proof fn way_begins_safely(lake: Lake, start: Spot, steps: [Direction], count: Int) {
+  require end_of_way(lake, start, steps) is not none, 0 <= count <= steps.size
+  claim end_of_way(lake, start, steps[..count]) is not none
+}
+
+pub proof fn firm_walk_is_a_way(lake: Lake, start: Spot, steps: [Direction]) {
+  require end_of_firm_walk(lake, start, steps) is not none
+  claim end_of_way(lake, start, steps) == end_of_firm_walk(lake, start, steps)
 }

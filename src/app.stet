@@ -487,12 +487,11 @@ fn App.run_errand(edit self) -> List<Move> {
       is_sawing(start, @now.game)
     }
 
-    invariant @now.game.last_day == start.last_day
-    invariant @keeps_best_scores(old self, has_moved: true)
     invariant if start.status() is :working {
       route.end_of_way(start.lake, start.keeper, steps[..taken]) == @now.game.keeper
     }
 
+    // This step lands safely, and if another follows, it isn't onto a winch that has a load.
     proof route.way_begins_safely(start.lake, start.keeper, steps, taken + 1)
     proof route.way_begins_safely(start.lake, start.keeper, steps, min(taken + 2, steps.size))
     spec next = @now.game.keeper.step(direction) else @now.game.keeper

@@ -39,10 +39,12 @@ These hold for any lake, and not just the eleven.
 - Every hut and boat is either on the lake or counted as ashore, and a lake is won exactly when none is left on it before the thaw.
 - A move that's refused changes nothing, and every move is refused after a win or the thaw.
 - One undo takes back any move, press of Space or restart that changed the lake, and leaves all before it to be undone. It takes back a run of steps together only if none of them touched thin ice or hauled anything in.
-- Space never steps onto thin ice or a winch, hauls nothing, leaves the stake where it is and costs no day. It changes a cell only by sawing the rim, so it never cracks or sinks thin ice. While she's on thin ice, it changes nothing.
+- One press of Space hauls in one load at most, leaves the stake where it is and costs no day. It never steps onto thin ice, or cracks or sinks it. While she's on thin ice, it changes nothing.
+- If Space finds rim to saw, or no load is on a hook, it hauls nothing, steps onto no winch, and changes a cell only by sawing the rim. If it sets out for a winch, she ends on it, the load from its hook is ashore, and no other cell changes except by sawing the rim. Finding the rim and the winch is only tested.
+- The advice about a load on a hook offers Space exactly when a press would haul. Putting it on the screen is only tested.
 - In play, the advice is that she's stranded exactly when the game is on and every step, planting and turn would be refused, and then it says nothing else. Putting the advice on the screen is only tested.
 - The cell that's picked for her at the thaw is the nearest plain shore, and of those that tie, the topmost and then the leftmost. Drawing her there is only tested.
-- A winning move makes its day that lake's best score, unless there's a better one. No other command changes a best score.
+- A winning move or press of Space makes its day that lake's best score, unless there's a better one. No other command changes a best score.
 - Nothing that she does on one lake changes another, and undo never leaves the lake. A change of lake leaves each one that she has been to exactly as it was, with its undo history, and ends a run of steps. Watching a solution, or opening the help or the list, changes no lake.
 - Whatever a logbook holds, if it opens at all, then each lake, and each position that undo would bring back, is where the logbook's moves lead by the rules from that lake's start. It opens on the lake that it names, with its best scores. That leaves out the old cuts, which are only for show.
 - A logbook's bytes read back as they were written, and a command that changes a lake, its undo history or which lake is up marks the game for saving. That the logbook has the moves that she made, and that it reaches the disk, is only tested.
@@ -50,6 +52,7 @@ These hold for any lake, and not just the eleven.
 ## What's only tested
 - That every lake can be won in its par, which the tests play through the built program too, and that it starts with its ice whole and three days to spare. Reading a lake from its drawing is only tested too.
 - That Space comes to an end, saws all of the rim that she can reach, and goes clockwise. The proofs would allow a Space that did nothing, so it's compared with a slow search on random lakes.
+- That with nothing to saw, Space finds a way to a winch whenever there's a safe one, takes the shortest, and picks the right one of two winches. That's compared with a slow search too.
 - Which command a key gives, that a command makes the move that it names, and which lake `n` or `p` brings up, and that a restart or a first visit finds a lake at its start. Undo is also compared with a plain model on all eleven lakes.
 - That she comes back to what she left. Random play is saved and reopened, and compared with the original, old cuts and undo history included.
 - All that happens on the disk: quitting, signals, kills, power cuts, a full or failing disk, a damaged logbook and several games at once are tested on a simulated machine. The built program is reopened after its terminal is closed, and timed with 10,000 things to undo.
@@ -62,7 +65,7 @@ The proofs are about calls that return, so they don't rule out a panic. It's che
 |-|-|
 | grid, lake, game | The rules and their claims: geometry, turning, and the keeper's moves |
 | levels | The lakes and their solutions |
-| route | The way round a rim, for Space |
+| route | What Space does, and the way round a rim or to a winch |
 | position, history, app, film | Scars on the ice, replaying a lake, commands and undo, and animation |
 | logbook, shelf, autosave | What's saved, the folder that it's kept in, and the task that saves it |
 | canvas, picture | Drawing the lake |

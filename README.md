@@ -29,25 +29,49 @@ The game saves itself as she plays, and opens where she stopped. Its logbook is 
 "Not saved" in the corner of the screen means that there's nowhere to save, that the last save failed, that the logbook couldn't be opened, or that another game was already running when this one began. Play goes on regardless.
 
 ## What's proved
-These hold for any lake, and not just the eleven.
-- A disc turns only when its whole rim is cut and it holds no rock or shore. While the game is on, such a disc always turns if she's on it. Open water counts as cut.
-- A turn carries the keeper and every cell of the disc a quarter of the way round, in the direction that was asked for, and moves nothing else. Four quarter turns restore every cell.
-- Turning never creates or destroys ice, holes, huts or boats, and no move changes a rock, the shore, a winch or its hook's place.
-- While the game is on, she can step onto any neighboring cell but open water, a rock, a tree or a hut, and she never stands on one of those. A step moves her one cell. It saws firm ice on the rim, cracks thin ice, sinks the cracked ice that she leaves and works a winch, and changes no other cell.
+These hold for any lake, and not just the eleven. A move is a step, a planting or a turn, and a load is a hut or a boat. The game is on until the lake is won or thaws.
+
+The proofs stop short of the keyboard, the screen and the disk. That a key makes the right move, and that the screen shows the right picture and advice, is only tested.
+
+**Turning**
+- A disc turns only when its whole rim is cut and it holds no rock or shore. While the game is on, such a disc always turns if she's on it. Open water, a boat and the thin ice under her feet count as cut.
+- A turn carries her and every cell of the disc a quarter of the way round, in the direction that was asked for, and moves nothing else. Four quarter turns restore every cell.
+- Turning never creates or destroys ice, holes, huts or boats. No move changes a rock, the shore, a winch or its hook's place.
+
+**Walking, planting and hauling**
+- She never stands in open water, or on a rock, a tree or a hut. While the game is on, she can step onto any other neighboring cell.
+- A step moves her one cell. It saws firm ice on the rim, cracks thin ice, sinks the cracked ice that she leaves and works a winch. It changes no other cell.
 - While the game is on, the stake goes into firm ice and nothing else. Planting it draws the circle round her, refreezes all sawn ice and changes no other cell. A day passes exactly when she plants it after a turn.
-- Nothing can be pushed. Unless a disc turns, no hut or boat appears anywhere, and each stays where it is until she steps onto the winch whose hook it's on. Then it goes ashore, and no move brings it back.
-- Every hut and boat is either on the lake or counted as ashore, and a lake is won exactly when none is left on it before the thaw.
+- Nothing can be pushed. A load moves only on a turning disc, or when she steps onto the winch whose hook it's on. Then it goes ashore, and no move brings it back.
+- Every load is either on the lake or counted as ashore. A lake is won exactly when all of them are ashore before the thaw.
 - A move that's refused changes nothing, and every move is refused after a win or the thaw.
-- One undo takes back any move, press of Space or restart that changed the lake, and leaves all before it to be undone. It takes back a run of steps together only if none of them touched thin ice or hauled anything in.
-- One press of Space hauls in one load at most, leaves the stake where it is and costs no day. It never steps onto thin ice, or cracks or sinks it. While she's on thin ice, it changes nothing.
-- If Space finds rim to saw, or no load is on a hook, it hauls nothing, steps onto no winch, and changes a cell only by sawing the rim. If it sets out for a winch, she ends on it, the load from its hook is ashore, and no other cell changes except by sawing the rim. Finding the rim and the winch is only tested.
-- The advice about a load on a hook offers Space exactly when a press would haul. Putting it on the screen is only tested.
-- In play, the advice is that she's stranded exactly when the game is on and every step, planting and turn would be refused, and then it says nothing else. Putting the advice on the screen is only tested.
-- The cell that's picked for her at the thaw is the nearest plain shore, and of those that tie, the topmost and then the leftmost. Drawing her there is only tested.
-- A winning move or press of Space makes its day that lake's best score, unless there's a better one. No other command changes a best score.
-- Nothing that she does on one lake changes another, and undo never leaves the lake. A change of lake leaves each one that she has been to exactly as it was, with its undo history, and ends a run of steps. Watching a solution, or opening the help or the list, changes no lake.
-- Whatever a logbook holds, if it opens at all, then each lake, and each position that undo would bring back, is where the logbook's moves lead by the rules from that lake's start. It opens on the lake that it names, with its best scores. That leaves out the old cuts, which are only for show.
-- A logbook's bytes read back as they were written, and a command that changes a lake, its undo history or which lake is up marks the game for saving. That the logbook has the moves that she made, and that it reaches the disk, is only tested.
+
+**Space**
+- One press hauls in one load at most, leaves the stake where it is and costs no day.
+- It never steps onto thin ice, or cracks or sinks it. While she's on thin ice, it changes nothing.
+- If it finds rim to saw, or no load is on a hook, it hauls nothing and steps onto no winch.
+- If it sets out for a winch, she ends on that winch, and the load from its hook is ashore.
+- Apart from that load, it changes a cell only by sawing the rim.
+
+That Space finds the rim, or a way to the winch, is only tested.
+
+**Undo, scores and changing lakes**
+- One undo takes back the last move, press of Space or restart that changed the lake, and earlier ones can still be undone. A run of steps is taken back together, but only if none of them touched thin ice or hauled anything in.
+- A win makes its day that lake's best score, unless there's a better one. Nothing else that she does changes a best score.
+- Nothing that she does on one lake changes another, and undo never leaves the lake.
+- Going to another lake ends a run of steps, and leaves each lake exactly as it was, with its undo history. Watching a solution, or opening the help or the list, changes no lake.
+
+**The advice, and the thaw**
+- In play, the advice says that she's stranded exactly when the game is on and every move would be refused. Then it says nothing else.
+- The advice about a load on a hook offers Space exactly when a press would haul. When that advice is given is only tested, and other messages, such as a refusal, can take its place.
+- At the thaw, the place that's picked for her is the nearest plain shore. A tie goes to the topmost, and then the leftmost.
+
+**The logbook**
+- If a logbook opens, each lake is where the logbook's moves lead by the rules, and so is each position that undo would bring back. That leaves out the old cuts, which are only for show.
+- It opens on the lake that it names, with the best scores that it gives. Nothing checks that those were earned.
+- Any change to a lake, its undo history or which lake is up marks the game for saving. A logbook's bytes, if they're unharmed, read back as they were written.
+
+It isn't proved that she gets her game back. That the logbook has the moves that she made, reaches the disk and opens again, with the same things to undo, is only tested.
 
 ## What's only tested
 - That every lake can be won in its par, which the tests play through the built program too, and that it starts with its ice whole and three days to spare. Reading a lake from its drawing is only tested too.

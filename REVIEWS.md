@@ -26,3 +26,29 @@ All of it was in the built program, on a pseudo-terminal.
 - **Ending.** `q`, Ctrl-C, Ctrl-Z, five signals, a closed terminal, 25 kills in a stream of saves, and a slow or full disk.
 - **The logbook.** Empty, cut short, doubled, a link, a pipe, a folder, and replaced or removed in play. Two games at once, and odd values of XDG_STATE_HOME and HOME.
 - **Size.** 20,000 turns, 2,000 wins and a run of 50,000 steps each reopened within 0.05 s, with no lag. Terminals from 0 by 0 to 500 by 200, and pipes in place of one.
+
+## 2027-01-09, at 0bf9d64
+A second look at the same code, in places that the review above left out. It found one very minor bug, which takes a damaged logbook and a failing disk together. The bug and the questions above are still open.
+
+### Bug: if one sync fails, a damaged logbook is set aside and she's never told
+- **Input.** Play once and quit, and put the word `rubbish` in place of what `circles/logbook` holds. Start the game with only the third sync of the disk failing:
+
+      strace -D -f -o /dev/null -e trace=fsync -e inject=fsync:error=EIO:when=3 tmp/main
+
+  Type `kllllllllj2_xx_`, which wins First Cut, and press `q`. Then start the game as usual.
+- **The right answer.** NOTES.md allows two. Either the logbook is kept under a new name, the advice says "The logbook was damaged, so it's been set aside.", and later saves are tried. Or it's left alone, with "Not saved" throughout, and so the next game can tell her.
+- **What it did.** It renamed the logbook to `logbook.damaged-1`, but the advice was the lake's tip. "Not saved" showed throughout, and the win wasn't saved, though the disk was working again. The next game started afresh with no message, so nothing ever said where her old scores went. The damaged file was unchanged.
+- **How far it goes.** If the first, second or fourth sync fails instead, the game does as the notes say. It was seen only with this injected fault.
+
+### For the owner to decide
+Each of these was seen, and the notes either allow it or don't say.
+1. **Should Backspace undo?** It does, but README.md, NOTES.md and the help don't say so, and there's no redo. Ten presses after winning First Cut take the lake back to its start for good, though the star stays.
+2. **Should a relative XDG_STATE_HOME be ignored, as the XDG convention asks?** With a literal `~/.local/state`, as a quoted setting gives, the game makes a folder named `~` wherever it's started. Started from another folder, it opens afresh with no warning.
+
+### What was tried
+Except for the search for quicker wins, all of it was in the built program, on a pseudo-terminal.
+- **The picture.** About 1,250 random positions across the eleven lakes, with the animations left to run. Each had one keeper and no text cut off, and looked the same, colors and old cuts included, after a resize and after reopening. The tints with 16, 256 and all colors, and play with none.
+- **Other pages, and the end.** Every solution watched to its end, the help, the list, "Not saved" at seven sizes, and all eleven lakes won in one logbook.
+- **Keys and the terminal.** Both kinds of arrow keys, modifiers, control keys and a terminal's replies. A paste is ignored. Ctrl-Z from each page, with a shell's `bg`, `fg`, `kill` and `exit`, and a start in the background. A slow or stalled terminal, a hangup that's ignored, and a kill while a key is held. Nothing that had been shown was lost.
+- **The disk.** Failures of reading, locking, writing, syncing and renaming, and a kill inside a save. Links above the folder, dangling or changed in play, and the folder moved in play. One bit changed in each of a logbook's 276 bytes, in turn.
+- **Pars.** A separate search that keeps off thin ice found no quicker win on ten lakes, and ran out of time on Break-Up. So the praise for beating a par wasn't seen.

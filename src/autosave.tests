@@ -1,4 +1,5 @@
 // These tests run whole games, one after another or side by side, on a simulated machine.
+import io
 import extra/tui
 import server/scenarios { HostProcess, becomes_true, start_command }
 import ./main
@@ -6,6 +7,7 @@ import ./main
 with scenarios
 
 const logbook_file = "state/circles/logbook"
+const first_win = "kllllllllj2_xx_"
 
 fn with_state_folder(scene: fn()) {
   scenarios.run(main.main, autostart: false, settings: ["XDG_STATE_HOME=state"], scene)
@@ -56,6 +58,15 @@ fn hut_on(screen: Str) -> (Int, Int)? { cell_of(screen, "▐▛▜▌") }
 
 fn has_line(screen: Str, words: Str) -> Bool {
   screen.lines().any(line => line.words().list().join(" ") == words)
+}
+
+fn shows_win(screen: Str) -> Bool {
+  screen.contains("First Cut  ★ best 1") and keeper_on(screen) == (15, 5)
+}
+
+fn opens_won() -> Bool {
+  opened = press(open_game(), "")
+  shows_win(opened) and not opened.contains("Not saved")
 }
 
 type Exit = quit | ctrl_c | terminate | hang_up | kill | power_cut
@@ -224,6 +235,55 @@ test "a failed save shows until one works, at the next change or as she quits" {
     if is_changed { expect not press(game, "k").contains("Not saved") }
     quit(game)
     expect keeper_on(screen_of(open_game())) == (6, if is_changed { 4 } else { 5 })
+  })
+}
+
+test "a backup that's put back during play is kept, and the next game opens from it" {
+  is_moved = each(false, true)
+  with_state_folder(() => {
+    quit(open_game(), after: first_win)
+    io.rename("state/circles/logbook", "backup")
+    backup = io.read("backup")
+    game = open_game()
+    expect not press(game, "l").contains("Not saved")
+    if is_moved {
+      io.rename("backup", "state/circles/logbook")
+    } else {
+      scenarios.write_file(logbook_file, backup)
+    }
+
+    stepped = press(game, "l")
+    expect keeper_on(stepped) == (6, 5) and stepped.contains("Not saved")
+    quit(game)
+    expect scenarios.read_file_bytes(logbook_file) == backup and opens_won()
+  })
+}
+
+test "a logbook that's damaged during play is left alone, and saving goes on once it's removed" {
+  with_state_folder(() => {
+    game = open_game()
+    expect not press(game, "l").contains("Not saved")
+    scenarios.write_file(logbook_file, "rubbish")
+    expect press(game, "l").contains("Not saved") and scenarios.read_file(logbook_file) == "rubbish"
+    scenarios.remove_file(logbook_file)
+    expect not press(game, "l").contains("Not saved")
+    quit(game)
+    expect keeper_on(screen_of(open_game())) == (7, 5)
+    expect io.list_names("state/circles") == ["logbook"]
+  })
+}
+
+test "a game still knows its own logbook after either sync of a save has failed" {
+  good_syncs = each(0, 1)
+  with_state_folder(() => {
+    game = open_game()
+    expect not press(game, "").contains("Not saved")
+    scenarios.set_disk_fault(:error_after(good_syncs))
+    expect press(game, "l").contains("Not saved")
+    scenarios.set_disk_fault(:ok)
+    expect not press(game, "l").contains("Not saved")
+    quit(game)
+    expect keeper_on(screen_of(open_game())) == (6, 5)
   })
 }
 

@@ -259,6 +259,24 @@ test "a backup that's put back during play is kept, and the next game opens from
   })
 }
 
+test "a backup is kept even if it lands while a save is waiting for a slow disk" {
+  delay = 500ms + 1s * each(0..5)
+  with_state_folder(() => {
+    game = open_game()
+    _ = press(game, "")
+    backup = io.read("state/circles/logbook")
+    _ = press(game, "l")
+    scenarios.set_disk_fault(:slow(2s))
+    game.type_text("l")
+    scenarios.wait(delay)
+    scenarios.write_file(logbook_file, backup)
+    game.type_text("l")
+    expect becomes_true(10s, () => screen_of(game).contains("Not saved"))
+    quit(game)
+    expect scenarios.read_file_bytes(logbook_file) == backup
+  })
+}
+
 test "a logbook that's damaged during play is left alone, and saving goes on once it's removed" {
   with_state_folder(() => {
     game = open_game()

@@ -93,6 +93,11 @@ pub fn Shelf.save(edit self, logbook: Logbook) {
     fails and Folder.save never called and hold_folder never called
   }
 
+  // It replaces a logbook only if its latest look found the one that this game last read or wrote.
+  claim before Folder.save {
+    last read_logbook returned found and (found is none or found == old @known)
+  }
+
   path = @path else fail NotSaved {}
   if not @holds(path) {
     // The folder has been out of this game's hands, so another may have kept its logbook there.

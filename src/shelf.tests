@@ -101,3 +101,73 @@ test "a game that lost its folder doesn't replace the logbook of one that came a
   io.remove_tree("state")
   expect play_and_quit(">>>") and not first.play(">") and Sitting.new().column() == 7
 }
+
+// What can happen to the logbook while a game is running.
+type Event =
+  | play
+  | play_on_failing_disk(CallNumber)
+  | back_up
+  | copy_back(BackupNumber)
+  | move_back(BackupNumber)
+  | remove_logbook
+  | remove_folder
+  | reopen
+
+// The call to the disk that fails. A save makes fewer than this allows.
+type CallNumber = Int where 0 <= it < 60
+type BackupNumber = Int where 0 <= it < 6
+
+fn logbook_on_disk() -> List<u8>? { Fs.files.get(file) }
+
+// Checks each save against what's on the disk before and after it.
+fn check_saves(events: [Event]) {
+  expect play_and_quit("^")
+  var backups: List<List<u8>> = [io.read("state/circles/logbook"), copy "rubbish".bytes, []]
+  var sitting = Sitting.new()
+  var own = logbook_on_disk()
+  for event in events {
+    match event {
+      :play | :play_on_failing_disk(_) => {
+        before = logbook_on_disk()
+        if event is :play_on_failing_disk(call) { Fs.failing_calls = [call] }
+        is_saved = sitting.play("><")
+        Fs.failing_calls = []
+        after = logbook_on_disk()
+
+        if before is not none and before != own {
+          expect not is_saved and after == before
+        } else {
+          expect is_saved or event is :play_on_failing_disk(_)
+          if is_saved or after != before {
+            expect after == sitting.app.logbook().encode()
+            own = after
+          }
+        }
+      }
+      :back_up => if logbook_on_disk() is some(contents) { backups.push(contents) }
+      :copy_back(number) => Fs.write_file(file, backups[number % backups.size])
+      :move_back(number) => {
+        io.make_folders("state/circles")
+        io.save("state/circles/logbook", backups[number % backups.size])
+      }
+      :remove_logbook => io.remove("state/circles/logbook")
+      :remove_folder => io.remove_tree("state")
+      :reopen => {
+        _ = take sitting
+        sitting = Sitting.new()
+        own = logbook_on_disk()
+      }
+    }
+  }
+}
+
+test "a save works unless there's a logbook that the game didn't last open or write" (
+  events: List<Event>,
+) {
+  check_saves(events)
+}
+
+test "wherever a save fails, the game still tells its own logbook from an earlier one" {
+  failure = Event.play_on_failing_disk(each(0..60))
+  check_saves(each([failure, :play], [failure, failure, :play], [failure, :copy_back(0), :play]))
+}

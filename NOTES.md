@@ -19,6 +19,7 @@ None.
 13. Nothing that she does on one lake changes another, and no best score gets worse.
 14. One press of Space hauls in one load at most, and costs no day.
 15. One undo takes back a whole press of Space, walk and haul together, even after the game is reopened.
+16. A save never replaces a logbook that this game didn't open or write, unless it lands in the very instant of that save.
 
 ## Other rules that a player would notice
 - The shore has winches, each with a hook two cells out on the lake. When the keeper steps onto a winch, it hauls in whatever is on its hook. Hauling is never part of a turn.
@@ -48,7 +49,8 @@ None.
 - Quitting, Ctrl-C, a request to terminate and closing the terminal lose nothing. A kill or a power cut loses the last second's play at most, and never spoils the logbook. With 10,000 things to undo, the game opens within a second and keys don't lag.
 - The game touches nothing outside the logbook's folder, except to create it.
 - "Not saved" shows on every page while there's nowhere to save or the last save failed. In the line of keys, it takes the place of the hint for walking. The game saves as it opens, and tries a failed save again at the next change and as it ends.
-- A logbook that can't be opened, or that's damaged and can't be set aside, is left alone. She plays afresh, with "Not saved" throughout.
+- A logbook that can't be opened, that's a symbolic link, or that's damaged and can't be set aside, is left alone. She plays afresh, with "Not saved" throughout.
 - A damaged logbook is kept unchanged under a new name that replaces nothing, and the advice says so until the first key. One whose end is missing counts as damaged.
 - A game that's started while another is running opens from the logbook, never writes it or sets it aside, and shows "Not saved" throughout.
-- If the folder is removed during play, or couldn't be made at first, the next save makes it. That save never replaces a logbook that this game didn't open or write.
+- If the folder is removed during play, or couldn't be made at first, the next save makes it. It makes a logbook that was removed too, but quitting doesn't remake one that was removed after the last save.
+- A logbook is this game's own if it has the very bytes that the game last opened or wrote, even in a save that then failed. Any other, sound or damaged, fails each save and is left as it is, even if it's an earlier one of this game's.

@@ -1,5 +1,6 @@
 // The folder where the logbook is kept. Only the game that holds its lock may change anything
 // there.
+import file_changes { PendingFile, SaveOptions, with_uncommitted_file_in }
 import io { Folder }
 import settings
 import ./app { App }
@@ -10,12 +11,19 @@ const logbook_name = "logbook"
 // The lock is on the folder itself, since every save puts a new file in the logbook's place.
 type Hold { folder: Folder, lock: io.Lock }
 
+// What tells this game's own logbook from any other.
+type Own {
+  // The logbook as this game last read or wrote it.
+  known: List<u8>? = none,
+  // What it then tried to put there, since a rename can fail and yet have happened.
+  unconfirmed: List<u8>? = none,
+}
+
 pub type Shelf {
   // This is none if this game must never write.
   path: Path?,
   hold: Hold? = none,
-  // The logbook as this game last read or wrote it.
-  known: List<u8>? = none,
+  own: Own = Own {},
 }
 
 pub data NotSaved {}
@@ -30,7 +38,7 @@ pub fn usual_path() -> Path? {
 
 // Returns the game that's in the logbook. After any trouble, it returns a fresh one.
 pub fn Shelf.open(edit self) -> App {
-  claim Folder.save never called
+  claim Folder.save never called and with_uncommitted_file_in never called
 
   path = @path else return App.new()
 
@@ -70,7 +78,7 @@ fn Shelf.read_game(edit self, path: Path) -> App {
     return App.after_damage()
   }
 
-  @known = saved
+  @own = Own { known: saved }
   app
 }
 
@@ -89,26 +97,49 @@ fn set_aside(folder: Folder) {
 
 // Replaces the logbook, all at once and durably, or fails.
 pub fn Shelf.save(edit self, logbook: Logbook) {
+  claim never uses files except [files.read, hold_folder, Own.replace]
   claim if old @path is none {
-    fails and Folder.save never called and hold_folder never called
+    fails and Own.replace never called and hold_folder never called
   }
 
-  // It replaces a logbook only if its latest look found the one that this game last read or wrote.
-  claim before Folder.save {
-    last read_logbook returned found and (found is none or found == old @known)
+  // It replaces a logbook only if its latest look found this game's own.
+  claim before PendingFile.commit_unsynced {
+    last read_logbook returned found
+      and (found is none or found == old @own.known or found == old @own.unconfirmed)
   }
 
   path = @path else fail NotSaved {}
   if not @holds(path) {
     // The folder has been out of this game's hands, so another may have kept its logbook there.
     hold = hold_folder(path)
-    if read_logbook(path) is some(found) and found != @known { fail NotSaved {} }
+    if @own.is_foreign(read_logbook(path)) { fail NotSaved {} }
     @hold = hold
   }
 
-  contents = logbook.encode()
-  (@hold else panic("it holds the folder")).folder.save(logbook_name, contents)
-  @known = contents
+  @own.replace(@hold else panic("it holds the folder"), path, logbook.encode())
+}
+
+fn Own.is_foreign(self, found: List<u8>?) -> Bool {
+  found is not none and found != @known and found != @unconfirmed
+}
+
+// This takes the steps of `Folder.save` one at a time, so that it can look at the logbook after the
+// slow one, and knows how far it got.
+fn Own.replace(edit self, hold: Hold, path: Path, contents: List<u8>) {
+  with_uncommitted_file_in(hold.folder, logbook_name, SaveOptions { mode: 0o666 }, draft => {
+    :done = Disk.write_at(draft.file, 0, contents) else fail NotSaved {}
+    :done = Disk.sync_yielding(draft.file, whole: true) else fail NotSaved {}
+
+    found = read_logbook(path)
+    if @is_foreign(found) { fail NotSaved {} }
+
+    self = Own { known: found else @known, unconfirmed: contents }
+    draft.commit_unsynced()
+    self = Own { known: contents }
+  })
+
+  // One failed sync through the held folder would fail all later ones, so this opens it anew.
+  io.sync(path)
 }
 
 // Whether the folder that it locked is still the one at this path.

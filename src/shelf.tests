@@ -125,12 +125,14 @@ fn check_saves(events: [Event]) {
   var backups: List<List<u8>> = [io.read("state/circles/logbook"), copy "rubbish".bytes, []]
   var sitting = Sitting.new()
   var own = logbook_on_disk()
-  for event in events {
+  for index, event in events {
     match event {
       :play | :play_on_failing_disk(_) => {
         before = logbook_on_disk()
         if event is :play_on_failing_disk(call) { Fs.failing_calls = [call] }
-        is_saved = sitting.play("><")
+
+        // No two saves are alike, so a backup can't be the very bytes that a failed one left.
+        is_saved = sitting.play("><".repeat(index) + ">1<1")
         Fs.failing_calls = []
         after = logbook_on_disk()
 
@@ -170,4 +172,15 @@ test "a save works unless there's a logbook that the game didn't last open or wr
 test "wherever a save fails, the game still tells its own logbook from an earlier one" {
   failure = Event.play_on_failing_disk(each(0..60))
   check_saves(each([failure, :play], [failure, failure, :play], [failure, :copy_back(0), :play]))
+}
+
+test "a game knows its own logbook after renames that failed and yet happened" {
+  var sitting = Sitting.new()
+  for has_happened in each([true, true], [true, false], [false, true]) {
+    Disk.publish.answer_next(:failed(:other))
+    expect not sitting.play(">")
+    if has_happened { Fs.write_file(file, sitting.app.logbook().encode()) }
+  }
+
+  expect sitting.play(">") and Sitting.new().column() == 7
 }

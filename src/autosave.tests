@@ -9,8 +9,9 @@ with scenarios
 const logbook_file = "state/circles/logbook"
 const first_win = "kllllllllj2_xx_"
 
+// A scene's working folder is /here.
 fn with_state_folder(scene: fn()) {
-  scenarios.run(main.main, autostart: false, settings: ["XDG_STATE_HOME=state"], scene)
+  scenarios.run(main.main, autostart: false, settings: ["XDG_STATE_HOME=/here/state"], scene)
 }
 
 fn screen_of(game: HostProcess) -> Text {
@@ -196,9 +197,12 @@ test "each damaged logbook is set aside, and she's told once" {
 }
 
 test "the logbook is under HOME only if XDG_STATE_HOME is unset or empty" {
-  (variable, is_under_home) =
-    each(("UNRELATED=state", true), ("XDG_STATE_HOME=", true), ("XDG_STATE_HOME=state", false))
-  scenarios.run(main.main, autostart: false, settings: ["HOME=home", variable], () => {
+  (variable, is_under_home) = each(
+    ("UNRELATED=state", true),
+    ("XDG_STATE_HOME=", true),
+    ("XDG_STATE_HOME=/here/state", false),
+  )
+  scenarios.run(main.main, autostart: false, settings: ["HOME=/here/home", variable], () => {
     expect keeper_on(screen_of(reopen_after("lll"))) == (7, 5)
     expect (scenarios.read_file_bytes("home/.local/{logbook_file}") is not none) == is_under_home
     expect (scenarios.read_file_bytes(logbook_file) is none) == is_under_home
@@ -206,7 +210,7 @@ test "the logbook is under HOME only if XDG_STATE_HOME is unset or empty" {
 }
 
 test "with nowhere to save, it says so, and she can still win and quit" {
-  settings: List<Str> = each([], ["XDG_STATE_HOME=plain"])
+  settings: List<Str> = each([], ["XDG_STATE_HOME=/here/plain"])
   scenarios.run(
     main.main,
     autostart: false,

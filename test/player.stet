@@ -11,12 +11,13 @@ pub type Player { child: exec.Child, terminal: net.ConnId, screen: tui.Pane }
 // A script starts in an empty folder, so the program keeps its logbook in state/circles there.
 pub fn Player.new() -> Player {
   program = settings.program("PROGRAM") else panic("PROGRAM isn't set")
+  here = exec.output("pwd") catch e { panic("{e}") }
   options = exec.Start {
     input: :terminal,
     output: :terminal,
     rows: 24,
     columns: 80,
-    settings: [exec.EnvVar { name: "XDG_STATE_HOME", value: "state" }],
+    settings: [exec.any_env("XDG_STATE_HOME", "{here.trim()}/state")],
     input_permit: exec.any_input(),
   }
 

@@ -209,6 +209,31 @@ test "the logbook is under HOME only if XDG_STATE_HOME is unset or empty" {
   })
 }
 
+test "a quoted ~ in XDG_STATE_HOME leaves the logbook under HOME" {
+  settings: List<Str> = ["HOME=/home", "XDG_STATE_HOME=~/.local/state"]
+  scenarios.run(main.main, autostart: false, settings: settings, () => {
+    quit(open_game(), after: first_win)
+    expect opens_won() and io.exists("/home/.local/state/circles/logbook")
+    expect io.list_names(".").is_empty()
+  })
+}
+
+test "with only relative paths, she can win, but nothing is saved" {
+  scenarios.run(
+    main.main,
+    autostart: false,
+    settings: ["XDG_STATE_HOME=state", "HOME=home"],
+    () => {
+      game = open_game()
+      expect screen_of(game).contains("Not saved")
+      won = press(game, first_win)
+      expect shows_win(won) and won.contains("Not saved")
+      quit(game)
+      expect io.list_names(".").is_empty()
+    },
+  )
+}
+
 test "with nowhere to save, it says so, and she can still win and quit" {
   settings: List<Str> = each([], ["XDG_STATE_HOME=/here/plain"])
   scenarios.run(

@@ -1,4 +1,4 @@
-import system { FakeDisk }
+import system { FakeDisk, FakeEnv }
 import ./levels
 
 with Fs, Disk, FileInfo, FileControl = FakeDisk.new()
@@ -31,6 +31,54 @@ fn play_and_quit(moves: Str) -> Bool {
 test "the folder is made, and the next game opens from it" {
   expect play_and_quit(">>>") and Sitting.new().column() == 7
   expect io.list_names("state/circles") == ["logbook"]
+}
+
+// Ways to give no full path, where none leaves the variable unset.
+const relative_paths: List<Text?> = [
+  none,
+  "",
+  "state",
+  ".",
+  "..",
+  "./state",
+  "~",
+  "~/.local/state",
+  "$HOME/state",
+  " /state",
+]
+
+test "the logbook's place comes only from a full path, whatever is in the working folder"
+    with Env = FakeEnv.new() {
+  (state, home) = (each(relative_paths + ["/state"]), each(relative_paths + ["/home"]))
+  if state is some(value) { Env.vars["XDG_STATE_HOME"] = value }
+  if home is some(value) { Env.vars["HOME"] = value }
+
+  // An earlier game has left a logbook wherever a relative path could lead.
+  expect play_and_quit(">>>")
+  earlier = io.read("state/circles/logbook")
+  for above in ["", "/", "state/", "~/", "~/.local/state/", "$HOME/state/", " /state/"] {
+    for below in ["circles", ".local/state/circles"] {
+      Fs.write_file("{above}{below}/logbook", earlier)
+    }
+  }
+
+  var expected = copy Fs.files
+  var shelf = Shelf.new(usual_path())
+  app = shelf.open()
+  var sitting = Sitting { shelf, app }
+  expect sitting.column() == 4
+
+  place: Text? = if state == "/state" {
+    "/state/circles/logbook"
+  } else if home == "/home" {
+    "/home/.local/state/circles/logbook"
+  } else {
+    none
+  }
+
+  expect sitting.play(">") == (place is not none)
+  if place is some(name) { expected[name] = sitting.app.logbook().encode() }
+  expect Fs.files == expected
 }
 
 test "each damaged logbook is kept unchanged, under a name of its own" {

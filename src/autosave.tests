@@ -196,7 +196,7 @@ test "each damaged logbook is set aside, and she's told once" {
   })
 }
 
-test "the logbook is under HOME only if XDG_STATE_HOME is unset or empty" {
+test "the logbook is under HOME if XDG_STATE_HOME is unset or empty, and not if it's a full path" {
   (variable, is_under_home) = each(
     ("UNRELATED=state", true),
     ("XDG_STATE_HOME=", true),
@@ -212,9 +212,10 @@ test "the logbook is under HOME only if XDG_STATE_HOME is unset or empty" {
 test "a quoted ~ in XDG_STATE_HOME leaves the logbook under HOME" {
   settings: List<Str> = ["HOME=/home", "XDG_STATE_HOME=~/.local/state"]
   scenarios.run(main.main, autostart: false, settings: settings, () => {
+    names = io.list_names(".")
     quit(open_game(), after: first_win)
     expect opens_won() and io.exists("/home/.local/state/circles/logbook")
-    expect io.list_names(".").is_empty()
+    expect io.list_names(".") == names
   })
 }
 
@@ -224,12 +225,13 @@ test "with only relative paths, she can win, but nothing is saved" {
     autostart: false,
     settings: ["XDG_STATE_HOME=state", "HOME=home"],
     () => {
+      names = io.list_names(".")
       game = open_game()
       expect screen_of(game).contains("Not saved")
       won = press(game, first_win)
       expect shows_win(won) and won.contains("Not saved")
       quit(game)
-      expect io.list_names(".").is_empty()
+      expect io.list_names(".") == names
     },
   )
 }

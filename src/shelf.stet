@@ -3,6 +3,7 @@
 import file_changes { PendingFile, SaveOptions, with_uncommitted_file_in }
 import io { Folder }
 import settings
+import system
 import ./app { App }
 import ./logbook { Logbook }
 
@@ -30,10 +31,18 @@ pub data NotSaved {}
 
 // Where the player's settings put the logbook, if anywhere.
 pub fn usual_path() -> Path? {
-  (settings.path("XDG_STATE_HOME/circles")
-      else settings.path("HOME/.local/state/circles")) catch _ {
+  if is_full_path(Env.get("XDG_STATE_HOME")) {
+    settings.path("XDG_STATE_HOME/circles") catch _ { none }
+  } else if is_full_path(Env.get("HOME")) {
+    settings.path("HOME/.local/state/circles") catch _ { none }
+  } else {
     none
   }
+}
+
+// Any other path would depend on where the game is started.
+fn is_full_path(variable: system.Setting?) -> Bool {
+  variable is some(value) and value.starts_with("/")
 }
 
 // Returns the game that's in the logbook. After any trouble, it returns a fresh one.

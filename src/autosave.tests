@@ -126,6 +126,40 @@ test "a change that's made during a slow save is saved before the game ends" {
   })
 }
 
+const ctrl_z = "\x1a"
+
+// Returns how long it took the game to give the terminal back, as it does to end or be suspended.
+// A scene resumes a game at once, so this then stops it.
+fn stop_once_off_screen(game: HostProcess) -> Duration {
+  var waited = 0s
+  while not game.terminal_output().contains("\x1b[?1049l") {
+    expect waited < 2m
+    scenarios.wait(50ms)
+    waited += 50ms
+  }
+
+  game.signal(:stop)
+  waited
+}
+
+test "a win that comes together with Ctrl-Z is saved before the game is suspended" {
+  with_state_folder(() => {
+    first = open_game()
+    _ = press(first, "kllllllllj2_xx")
+    scenarios.set_disk_fault(:slow(200ms))
+    first.type_text(" {ctrl_z}")
+    expect stop_once_off_screen(first) < 1s
+    scenarios.set_disk_fault(:ok)
+
+    second = open_game()
+    opened = press(second, "")
+    expect shows_win(opened) and opened.contains("Not saved")
+    quit(second)
+    first.signal(:kill)
+    expect first.wait_for_exit(1s) is not none and opens_won()
+  })
+}
+
 test "a restart can still be undone after she reopens the game, and keeps her best score" {
   with_state_folder(() => {
     game = reopen_after("kllllllllj2_xxllllklr")

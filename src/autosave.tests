@@ -160,6 +160,45 @@ test "a win that comes together with Ctrl-Z is saved before the game is suspende
   })
 }
 
+// How the disk treats the last of her play. It works by the time that she leaves.
+type DiskState = quick | slow(Duration) | mended
+
+// She takes two steps, the second of them during any slow save of the first, and then leaves.
+fn check_leaving(disk: DiskState, leave: fn(HostProcess)) {
+  with_state_folder(() => {
+    game = open_game()
+    _ = press(game, "")
+    if disk is :slow(sync) { scenarios.set_disk_fault(:slow(sync)) }
+    if disk is :mended { scenarios.set_disk_fault(:full) }
+    for _ in 0..2 {
+      game.type_text("l")
+      scenarios.wait(50ms)
+    }
+
+    if disk is :mended { scenarios.set_disk_fault(:ok) }
+    leave(game)
+
+    // It takes no longer than those two saves, and they survive a power cut.
+    saving = if disk is :slow(sync) { sync * 4 } else { 0s }
+    expect stop_once_off_screen(game) <= saving + 100ms
+    scenarios.set_disk_fault(:ok)
+    scenarios.power_loss()
+    scenarios.main_host().start()
+    expect keeper_on(screen_of(open_game())) == (6, 5)
+  })
+}
+
+// On the slowest of these, the two saves take almost a minute.
+const working_disks: List<DiskState> = [:quick, :slow(200ms), :slow(2s), :slow(14s), :mended]
+
+test "on any page and any disk that works, all her play is saved before Ctrl-Z suspends" {
+  (page, is_too_small) = each(("", false), ("?", false), ("m", false), ("w", false), ("", true))
+  check_leaving(each(working_disks), game => {
+    if is_too_small { game.resize(40, 10) }
+    game.type_text("{page}{ctrl_z}")
+  })
+}
+
 test "a restart can still be undone after she reopens the game, and keeps her best score" {
   with_state_folder(() => {
     game = reopen_after("kllllllllj2_xxllllklr")

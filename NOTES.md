@@ -48,8 +48,9 @@ None.
 - While the terminal is too small, q quits and no other key reaches the game, the help, the list or a solution.
 - The game opens on the lake where she stopped, with every lake's position, old cuts, best score and undo history, but no refusal, animation or open page. A solution that she watched is never recorded.
 - Quitting, Ctrl-C, a request to terminate and closing the terminal lose nothing. A kill or a power cut loses the last second's play at most, and never spoils the logbook. With 10,000 things to undo, the game opens within a second and keys don't lag.
+- While Ctrl-Z waits for a save, the game answers no key, and a signal ends it without suspending it. A signal that stops the game from outside doesn't wait for a save.
 - The game touches nothing outside the logbook's folder, except to create it. So a logbook that an earlier game left under a relative XDG_STATE_HOME or HOME is neither opened nor touched.
-- "Not saved" shows on every page while there's nowhere to save or the last save failed. In the line of keys, it takes the place of the hint for walking. The game saves as it opens, and tries a failed save again at the next change and as it ends.
+- "Not saved" shows on every page while there's nowhere to save or the last save failed. In the line of keys, it takes the place of the hint for walking. The game saves as it opens, and tries a failed save again at the next change, at Ctrl-Z and as it ends.
 - A logbook that can't be opened, that's a symbolic link, or that's damaged and can't be set aside, is left alone. She plays afresh, with "Not saved" throughout.
 - A damaged logbook is kept unchanged under a new name that replaces nothing, and the advice says so until the first key. One whose end is missing counts as damaged.
 - A game that's started while another is running opens from the logbook, never writes it or sets it aside, and shows "Not saved" throughout.

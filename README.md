@@ -28,6 +28,8 @@ The game saves itself as she plays, and opens where she stopped. Its logbook is 
 
 A backup that's put in the logbook's place during play is left as it is. That game's saves fail while it's there, and the next game opens from it. But a copy that lands in the very instant of a save, between the game's last look at the logbook and replacing it, can go unnoticed, so it's safest to quit first.
 
+Ctrl-Z suspends the game once all her play is saved, or that save has failed. It waits a minute at most, and then suspends anyway.
+
 "Not saved" in the corner of the screen means that there's nowhere to save, that the last save failed, that the logbook couldn't be opened, or that another game was already running when this one began. Play goes on regardless.
 
 ## What's proved
@@ -82,7 +84,7 @@ It isn't proved that she gets her game back. That the logbook has the moves that
 - That with nothing to saw, Space finds a way to a winch whenever there's a safe one, takes the shortest, and picks the right one of two winches. That's compared with a slow search too.
 - Which command a key gives, that a command makes the move that it names, and which lake `n` or `p` brings up, and that a restart or a first visit finds a lake at its start. Undo is also compared with a plain model on all eleven lakes.
 - That she comes back to what she left. Random play is saved and reopened, and compared with the original, old cuts and undo history included.
-- All that happens on the disk: quitting, signals, kills, power cuts, a full or failing disk, a damaged logbook, a backup that's put back and several games at once are tested on a simulated machine, and so is where the logbook is kept. The built program is reopened after its terminal is closed, and timed with 10,000 things to undo.
+- All that happens on the disk: quitting, Ctrl-Z, signals, kills, power cuts, a full or failing disk, a damaged logbook, a backup that's put back and several games at once are tested on a simulated machine, and so is where the logbook is kept. The built program is reopened after its terminal is closed, and timed with 10,000 things to undo.
 - The list of lakes, the star, the reason that's given for a refusal, the rest of the advice, and all that's drawn. The last day's warning is tested in random play on all eleven lakes. Pictures of random lakes test that at rest she's never shown in open water, and that nothing is drawn in its background's color, even with only 16 colors.
 
 The proofs are about calls that return, so they don't rule out a panic. It's checked at run time that a lake's drawing is valid, that she starts on a cell that bears her, and that each move of a solution that's shown is legal.

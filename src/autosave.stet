@@ -6,15 +6,16 @@ import ./shelf { Shelf }
 // Woken when there's something for the saving task to do.
 const work_waiting = tasks.Notify.new()
 
-// Woken when a save has ended, since the screen says whether it worked.
+// Woken when a save has ended, since the screen says whether it worked, and Ctrl-Z waits for it.
 pub const save_ended = tasks.Notify.new()
 
-pub shared port Autosave = Tray { offer, close, next, finish, has_failed }
+pub shared port Autosave = Tray { offer, retry, close, next, finish, has_failed, is_idle }
 
 // Where the screen leaves the game for the saving task.
 pub type Tray {
   latest: App,
   is_due: Bool = true,
+  is_saving: Bool = false,
   is_closed: Bool = false,
   was_last_save_lost: Bool = false,
 }
@@ -32,22 +33,30 @@ pub fn Tray.offer(edit self, app: App) {
   work_waiting.wake_all()
 }
 
-// Ends `keep_saving`, once it has had a last try at whatever isn't saved.
-pub fn Tray.close(edit self) {
-  @is_closed = true
+// Has the game saved again if its last save failed.
+fn Tray.retry(edit self) {
   @is_due = @is_due or @was_last_save_lost
   work_waiting.wake_all()
 }
 
+// Ends `keep_saving`, once it has had a last try at whatever isn't saved.
+pub fn Tray.close(edit self) {
+  @is_closed = true
+  @retry()
+}
+
 pub fn Tray.has_failed(self) -> Bool { @was_last_save_lost }
 
+fn Tray.is_idle(self) -> Bool { not @is_due and not @is_saving }
+
 fn Tray.next(edit self) -> Job? {
-  if replace(edit @is_due, false) { return :save(@latest) }
+  @is_saving = replace(edit @is_due, false)
+  if @is_saving { return :save(@latest) }
   if @is_closed { :stop } else { none }
 }
 
 fn Tray.finish(edit self, is_saved: Bool) {
-  @was_last_save_lost = not is_saved
+  (@is_saving, @was_last_save_lost) = (false, not is_saved)
   save_ended.wake_all()
 }
 
@@ -58,6 +67,12 @@ pub fn keep_saving(edit shelf: Shelf) {
       Autosave.finish(is_saved: try_to_save(edit shelf, app))
     }
   })
+}
+
+// Waits until all her play is saved, or that save has failed. The limit or a signal ends it sooner.
+pub fn catch_up(limit: Duration) {
+  Autosave.retry()
+  _ = save_ended.wait_until(limit, () => Autosave.is_idle())
 }
 
 fn try_to_save(edit shelf: Shelf, app: App) -> Bool {

@@ -1,5 +1,6 @@
 // These tests run whole games, one after another or side by side, on a simulated machine.
 import io
+import unix
 import extra/tui
 import server/scenarios { HostProcess, becomes_true, start_command }
 import ./main
@@ -127,12 +128,13 @@ test "a change that's made during a slow save is saved before the game ends" {
 }
 
 const ctrl_z = "\x1a"
+const off_screen = "\x1b[?1049l"
 
 // Returns how long it took the game to give the terminal back, as it does to end or be suspended.
 // A scene resumes a game at once, so this then stops it.
 fn stop_once_off_screen(game: HostProcess) -> Duration {
   var waited = 0s
-  while not game.terminal_output().contains("\x1b[?1049l") {
+  while not game.terminal_output().contains(off_screen) {
     expect waited < 2m
     scenarios.wait(50ms)
     waited += 50ms
@@ -196,6 +198,34 @@ test "on any page and any disk that works, all her play is saved before Ctrl-Z s
   check_leaving(each(working_disks), game => {
     if is_too_small { game.resize(40, 10) }
     game.type_text("{page}{ctrl_z}")
+  })
+}
+
+test "Ctrl-Z waits no longer than a failing save takes, or a minute, and play then resumes" {
+  (fault, wait) = each((scenarios.DiskFault.error, 0s), (scenarios.DiskFault.slow(90s), 1m))
+  with_state_folder(() => {
+    game = open_game()
+    _ = press(game, "")
+    scenarios.set_disk_fault(fault)
+    game.type_text("l{ctrl_z}")
+    expect wait <= stop_once_off_screen(game) <= wait + 100ms
+    scenarios.set_disk_fault(:ok)
+    game.signal(:cont)
+    scenarios.wait(1m)
+    resumed = press(game, "l")
+    expect keeper_on(resumed) == (6, 5) and not resumed.contains("Not saved")
+    quit(game)
+    expect keeper_on(screen_of(open_game())) == (6, 5)
+  })
+}
+
+test "a signal that comes while Ctrl-Z is waiting ends the game, and doesn't suspend it" {
+  signal = each(unix.SignalKind.term, :hup)
+  check_leaving(:slow(1s), game => {
+    game.type_text(ctrl_z)
+    scenarios.wait(50ms)
+    game.signal(signal)
+    expect game.wait_for_exit(5s) is not none and game.terminal_output().count(off_screen) == 1
   })
 }
 

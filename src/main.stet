@@ -18,11 +18,28 @@ data Options is cli.Cli {}
 // How long the program has to finish after a signal such as SIGTERM.
 const time_to_stop = 5s
 
+// How long Ctrl-Z waits for her play to be saved.
+const time_to_suspend = 1m
+
+// The terminal, except that it saves before it suspends, since a suspended game may be killed.
+type SavingScreen {}
+
+SavingScreen is ScreenIo {
+  forward size, palette, is_full_screen, hold, release, draw, write, read, wait_for_resize
+
+  fn suspend(self) -> ScreenIo.suspend {
+    autosave.catch_up(time_to_suspend)
+
+    // After a signal the game has to end, which it couldn't do while suspended.
+    if tasks.is_canceled() { :canceled } else { ScreenIo.suspend() }
+  }
+}
+
 // Opens the game from the logbook, and returns once it has ended and the last save is over.
 fn play() -> ui.Ending {
   var logbook_shelf = Shelf.new(shelf.usual_path())
   app = logbook_shelf.open()
-  with Autosave = Tray.new(app) {
+  with Autosave = Tray.new(app), ScreenIo = SavingScreen {} {
     (_, ending) = tasks.all(() => autosave.keep_saving(edit logbook_shelf), () => run_view(app))
     ending
   }

@@ -127,6 +127,25 @@ test "a change that's made during a slow save is saved before the game ends" {
   })
 }
 
+test "on a very slow disk, a win is saved after the terminal closes or a request to terminate" {
+  signal = each(unix.SignalKind.hup, :term)
+  with_state_folder(() => {
+    quit(open_game())
+    scenarios.set_disk_fault(:slow(2s))
+    game = start_command("", has_terminal: true)
+    _ = press(game, "kllllllllj2_xx")
+    scenarios.wait(15s)
+    game.type_text("k")
+    scenarios.wait(100ms)
+    game.type_text(" ")
+    expect becomes_true(1s, () => screen_of(game).contains("★ best 1"))
+    game.signal(signal)
+    expect game.wait_for_exit(15s) is not none
+    scenarios.set_disk_fault(:ok)
+    expect opens_won()
+  })
+}
+
 const ctrl_z = "\x1a"
 const off_screen = "\x1b[?1049l"
 

@@ -73,24 +73,27 @@ fn opens_won() -> Bool {
 
 type Exit = quit | ctrl_c | terminate | hang_up | kill | power_cut
 
+fn end_by(game: HostProcess, exit: Exit) {
+  match exit {
+    :quit => game.type_text("q")
+    :ctrl_c => game.type_text("\x03")
+    :terminate => game.signal(:term)
+    :hang_up => game.signal(:hup)
+    :kill => game.signal(:kill)
+    :power_cut => {
+      scenarios.power_loss()
+      scenarios.main_host().start()
+    }
+  }
+}
+
 test "however the game ends, it opens where she stopped, with her undo history" {
   exit = each(Exit.all)
   with_state_folder(() => {
     first = open_game()
     first.type_text("nkllllllllllj2 xx")
     scenarios.wait(if exit is :kill | :power_cut { 1s } else { 1ms })
-    match exit {
-      :quit => quit(first)
-      :ctrl_c => first.type_text("\x03")
-      :terminate => first.signal(:term)
-      :hang_up => first.signal(:hup)
-      :kill => first.signal(:kill)
-      :power_cut => {
-        scenarios.power_loss()
-        scenarios.main_host().start()
-      }
-    }
-
+    if exit is :quit { quit(first) } else { end_by(first, exit) }
     expect first.wait_for_exit(10s) is not none
 
     second = open_game()
@@ -149,11 +152,11 @@ test "on a very slow disk, a win is saved after the terminal closes or a request
 const ctrl_z = "\x1a"
 const off_screen = "\x1b[?1049l"
 
-// Returns how long it took the game to give the terminal back, as it does to end or be suspended.
+// Returns how long it took the game to end, or to give the terminal back as it's suspended.
 // A scene resumes a game at once, so this then stops it.
 fn stop_once_off_screen(game: HostProcess) -> Duration {
   var waited = 0s
-  while not game.terminal_output().contains(off_screen) {
+  while game.exit_code() is none and not game.terminal_output().contains(off_screen) {
     expect waited < 2m
     scenarios.wait(50ms)
     waited += 50ms
@@ -203,14 +206,18 @@ fn check_leaving(disk: DiskState, leave: fn(HostProcess)) {
     saving = if disk is :slow(sync) { sync * 4 } else { 0s }
     expect stop_once_off_screen(game) <= saving + 100ms
     scenarios.set_disk_fault(:ok)
-    scenarios.power_loss()
-    scenarios.main_host().start()
+    end_by(game, :power_cut)
     expect keeper_on(screen_of(open_game())) == (6, 5)
   })
 }
 
 // On the slowest of these, the two saves take almost a minute.
 const working_disks: List<DiskState> = [:quick, :slow(200ms), :slow(2s), :slow(14s), :mended]
+
+test "on any disk that works, all her play is saved however she ends the game" {
+  exit = each(Exit.quit, :ctrl_c, :terminate, :hang_up)
+  check_leaving(each(working_disks), game => end_by(game, exit))
+}
 
 test "on any page and any disk that works, all her play is saved before Ctrl-Z suspends" {
   (page, is_too_small) = each(("", false), ("?", false), ("m", false), ("w", false), ("", true))

@@ -21,6 +21,7 @@ None.
 15. One undo takes back a whole press of Space, walk and haul together, even after the game is reopened.
 16. A save never replaces a logbook that this game didn't open or write, unless it lands in the very instant of that save.
 17. Where the game is started from never changes which logbook it uses.
+18. On a disk that works, however she ends or suspends the game, short of a kill or a power cut, all her play is saved, within the limits of a minute that README.md gives.
 
 ## Other rules that a player would notice
 - The shore has winches, each with a hook two cells out on the lake. When the keeper steps onto a winch, it hauls in whatever is on its hook. Hauling is never part of a turn.
@@ -47,7 +48,8 @@ None.
 - A key cuts any animation short. During the help or a solution, it only goes back to the game, though Ctrl-C still quits and Ctrl-Z suspends.
 - While the terminal is too small, q quits and no other key reaches the game, the help, the list or a solution.
 - The game opens on the lake where she stopped, with every lake's position, old cuts, best score and undo history, but no refusal, animation or open page. A solution that she watched is never recorded.
-- Quitting, Ctrl-C, a request to terminate and closing the terminal lose nothing. A kill or a power cut loses the last second's play at most, and never spoils the logbook. With 10,000 things to undo, the game opens within a second and keys don't lag.
+- Quitting and Ctrl-C wait for the last save however long it takes. After a signal, a terminal that has stopped taking output doesn't hold up that save, but keeps the game from ending until its minute is up.
+- A kill or a power cut loses the last second's play at most, and never spoils the logbook. With 10,000 things to undo, the game opens within a second and keys don't lag.
 - While Ctrl-Z waits for a save, the game answers no key, and a signal ends it without suspending it. A signal that stops the game from outside doesn't wait for a save.
 - The game touches nothing outside the logbook's folder, except to create it. So a logbook that an earlier game left under a relative XDG_STATE_HOME or HOME is neither opened nor touched.
 - "Not saved" shows on every page while there's nowhere to save or the last save failed. In the line of keys, it takes the place of the hint for walking. The game saves as it opens, and tries a failed save again at the next change, at Ctrl-Z and as it ends.

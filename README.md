@@ -28,7 +28,7 @@ The game saves itself as she plays, and opens where she stopped. Its logbook is 
 
 A backup that's put in the logbook's place during play is left as it is. That game's saves fail while it's there, and the next game opens from it. But a copy that lands in the very instant of a save, between the game's last look at the logbook and replacing it, can go unnoticed, so it's safest to quit first.
 
-Ctrl-Z suspends the game once all her play is saved, or that save has failed. It waits a minute at most, and then suspends anyway.
+Ctrl-Z suspends the game once all her play is saved, or that save has failed. It waits a minute at most, and then suspends anyway. After a request to terminate, or once its terminal is closed, the game has a minute for its last save, and ends as soon as that's over. On a disk that's slower still, the last of her play can be lost.
 
 "Not saved" in the corner of the screen means that there's nowhere to save, that the last save failed, that the logbook couldn't be opened, or that another game was already running when this one began. Play goes on regardless.
 

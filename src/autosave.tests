@@ -245,6 +245,18 @@ test "Ctrl-Z waits no longer than a failing save takes, or a minute, and play th
   })
 }
 
+test "a game whose last save outlasts its minute is ended then" {
+  exit = each(Exit.terminate, :hang_up)
+  with_state_folder(() => {
+    game = open_game()
+    _ = press(game, "")
+    scenarios.set_disk_fault(:slow(90s))
+    _ = press(game, "l")
+    end_by(game, exit)
+    expect game.wait_for_exit(59s) is none and game.wait_for_exit(2s) is not none
+  })
+}
+
 test "a signal that comes while Ctrl-Z is waiting ends the game, and doesn't suspend it" {
   signal = each(unix.SignalKind.term, :hup)
   check_leaving(:slow(1s), game => {

@@ -15,11 +15,8 @@ import ./view
 // Saw turning discs out of a frozen lake, and bring its huts ashore before the thaw.
 data Options is cli.Cli {}
 
-// How long the program has to finish after a signal such as SIGTERM.
-const time_to_stop = 5s
-
-// How long Ctrl-Z waits for her play to be saved.
-const time_to_suspend = 1m
+// How long the last save may take after Ctrl-Z, or a signal such as SIGTERM.
+const time_to_save = 1m
 
 // The terminal, except that it saves before it suspends, since a suspended game may be killed.
 type SavingScreen {}
@@ -28,7 +25,7 @@ SavingScreen is ScreenIo {
   forward size, palette, is_full_screen, hold, release, draw, write, read, wait_for_resize
 
   fn suspend(self) -> ScreenIo.suspend {
-    autosave.catch_up(time_to_suspend)
+    autosave.catch_up(time_to_save)
 
     // After a signal the game has to end, which it couldn't do while suspended.
     if tasks.is_canceled() { :canceled } else { ScreenIo.suspend() }
@@ -63,7 +60,7 @@ fn run_view(take app: App) -> ui.Ending {
 // that a second Ctrl-C can't cut it short.
 fn run_on_screen() -> ui.Ending {
   (ending, received) =
-    terminal.full_screen(time_to_stop, screen => with ScreenIo = screen.io() { play() })
+    terminal.full_screen(time_to_save, screen => with ScreenIo = screen.io() { play() })
 
   // If a signal stopped the program, it exits by that signal once main has returned.
   if received is some(signal) { Signals.exit_with_signal(signal) }

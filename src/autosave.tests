@@ -337,6 +337,21 @@ test "each damaged logbook is set aside, and she's told once" {
   })
 }
 
+test "she's told of a damaged logbook even if the sync after its renaming fails" {
+  with_state_folder(() => {
+    quit(open_game())
+    scenarios.write_file(logbook_file, "rubbish")
+
+    // Two syncs and the renaming come before it.
+    scenarios.main_host().edit_disk(disk => { disk.failing_changes = [3] })
+    game = open_game()
+    expect scenarios.read_file("{logbook_file}.damaged-1") == "rubbish"
+    expect has_line(screen_of(game), "The logbook was damaged, so it's been set aside.")
+    quit(game, after: first_win)
+    expect opens_won() and scenarios.read_file("{logbook_file}.damaged-1") == "rubbish"
+  })
+}
+
 test "the logbook is under HOME if XDG_STATE_HOME is unset or empty, and not if it's a full path" {
   (variable, is_under_home) = each(
     ("UNRELATED=state", true),

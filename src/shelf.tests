@@ -117,6 +117,24 @@ test "a damaged logbook that can't be set aside is left alone" {
   expect io.read_text("state/circles/logbook") == "rubbish"
 }
 
+test "whichever call to the disk fails, she's told and can save exactly if the logbook has moved" {
+  expect play_and_quit(">>>")
+  io.save("state/circles/logbook", "rubbish")
+  has_earlier = each(false, true)
+  if has_earlier { io.save("state/circles/logbook.damaged-1", "rubbish") }
+  new_name = "{file}.damaged-{if has_earlier { 2 } else { 1 }}"
+
+  // One call fails, or two in a row.
+  call = each(0..60)
+  Fs.failing_calls = each([call], [call, 0])
+  var sitting = Sitting.new()
+  Fs.failing_calls = []
+
+  has_moved = Fs.files.has(new_name)
+  expect sitting.app.is_telling_of_damage == has_moved and sitting.play(">") == has_moved
+  expect Fs.files.get(if has_moved { new_name } else { file }) == "rubbish".bytes
+}
+
 test "a second game opens from the logbook, and doesn't write even once the first has ended" {
   var first = Sitting.new()
   expect first.play(">>>")

@@ -54,7 +54,7 @@ None.
 - The game touches nothing outside the logbook's folder, except to create it. So a logbook that an earlier game left under a relative XDG_STATE_HOME or HOME is neither opened nor touched.
 - "Not saved" shows on every page while there's nowhere to save or the last save failed. In the line of keys, it takes the place of the hint for walking. The game saves as it opens, and tries a failed save again at the next change, at Ctrl-Z and as it ends.
 - A logbook that can't be opened, that's a symbolic link, or that's damaged and can't be set aside, is left alone. She plays afresh, with "Not saved" throughout.
-- A damaged logbook is kept unchanged under a new name that replaces nothing, and the advice says so until the first key. One whose end is missing counts as damaged.
+- A damaged logbook is kept unchanged under a new name that replaces nothing, and the advice says so until the first key. Once it has that name, she's told and saves are tried as usual, even if the disk then fails. One whose end is missing counts as damaged.
 - A game that's started while another is running opens from the logbook, never writes it or sets it aside, and shows "Not saved" throughout.
 - If the folder is removed during play, or couldn't be made at first, the next save makes it. It makes a logbook that was removed too, but quitting doesn't remake one that was removed after the last save.
 - A logbook is this game's own if it has the very bytes that the game last opened or wrote, even in a save that then failed. Any other, sound or damaged, fails each save and is left as it is, even if it's an earlier one of this game's.

@@ -83,7 +83,7 @@ fn Shelf.read_game(edit self, path: Path) -> App {
   saved = read_logbook(path) else return App.new()
   app = App.from_logbook(Logbook.decode(saved)) catch damage {
     hold = @hold else fail damage
-    set_aside(hold.folder)
+    set_aside(hold.folder, path)
     return App.after_damage()
   }
 
@@ -91,15 +91,23 @@ fn Shelf.read_game(edit self, path: Path) -> App {
   app
 }
 
-fn set_aside(folder: Folder) {
+// Fails only if the logbook still has its old name.
+fn set_aside(folder: Folder, path: Path) {
+  folder.sync(logbook_name)
   var number = 1
   loop {
-    folder.rename_new(logbook_name, "{logbook_name}.damaged-{number}") catch e {
-      if e.reason is not :exists { fail e }
-      number += 1
-      continue
+    folder.rename_new(logbook_name, "{logbook_name}.damaged-{number}", durable: false) catch e {
+      if e.reason is :exists {
+        number += 1
+        continue
+      }
+
+      // A rename can fail and yet have happened.
+      if e.reason is not :other or folder.exists(logbook_name) { fail e }
     }
 
+    // It has moved whether or not this works, and every save syncs the folder again.
+    io.sync(path) catch _ {}
     return
   }
 }

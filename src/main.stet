@@ -26,9 +26,7 @@ SavingScreen is ScreenIo {
 
   fn suspend(self) -> ScreenIo.suspend {
     autosave.catch_up(time_to_save)
-
-    // After a signal the game has to end, which it couldn't do while suspended.
-    if tasks.is_canceled() { :canceled } else { ScreenIo.suspend() }
+    ScreenIo.suspend()
   }
 }
 

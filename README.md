@@ -13,7 +13,7 @@ It needs a UTF-8 terminal of at least 80 by 24, and looks best with 256 colors o
 | `1` `2` `3` | Plant the stake where she stands, with a rope of that length |
 | Space | Saw all of the rim that she can reach on firm ice. If there's none, and a load is on a hook, walk to its winch and haul it in. She keeps off thin ice, so if she's on it, step off first |
 | `z` `x` | Give the disc under her a quarter turn, counterclockwise or clockwise |
-| `u` `r` | Undo, or restart the lake. Each lake has its own undo history |
+| `u` `r` | Undo, or restart the lake. Backspace undoes too. Each lake has its own undo history |
 | `n` `p` | Go to the next lake, or the previous one. Each waits as she left it |
 | `m` | List the lakes, with their scores. Up and down, or `k` and `j`, move the mark, and Enter or Space goes to its lake |
 | `w` | Watch a solution |

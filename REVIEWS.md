@@ -1,4 +1,5 @@
 # Reviews
+Nothing below is still open. Both bugs are fixed, and the ticket "Five ways to lose a game without being told" settled the six questions. README.md and NOTES.md have the answers.
 
 ## 2027-01-09, at d91304b
 One minor bug, in saving to a very slow disk. None was found in the rules, Space, undo or the advice. `_` stands for Space.

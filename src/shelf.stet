@@ -142,7 +142,7 @@ fn Own.is_foreign(self, found: List<u8>?) -> Bool {
 
 // This takes the steps of `Folder.save` one at a time, so that it can look at the logbook after the
 // slow one, and knows how far it got.
-fn Own.replace(edit self, hold: Hold, path: Path, contents: List<u8>) {
+fn Own.replace(edit self, hold: Hold, path: Path, contents: [u8]) {
   with_uncommitted_file_in(hold.folder, logbook_name, SaveOptions { mode: 0o666 }, draft => {
     :done = Disk.write_at(draft.file, 0, contents) else fail NotSaved {}
     :done = Disk.sync_yielding(draft.file, whole: true) else fail NotSaved {}
@@ -152,7 +152,7 @@ fn Own.replace(edit self, hold: Hold, path: Path, contents: List<u8>) {
 
     self = Own { known: found else @known, unconfirmed: contents }
     draft.commit_unsynced()
-    self = Own { known: contents }
+    @known = @unconfirmed.take()
   })
 
   // One failed sync through the held folder would fail all later ones, so this opens it anew.

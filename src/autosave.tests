@@ -1,6 +1,9 @@
 // These tests run whole games, one after another or side by side, on a simulated machine.
+import codec
+import file_details
 import io
-import unix
+import system { OpenFile }
+import unix { FileControl }
 import extra/tui
 import server/scenarios { HostProcess, becomes_true, start_command }
 import ./main
@@ -291,6 +294,41 @@ test "a win by Space is saved, and one undo takes back the whole press after she
   })
 }
 
+// What an earlier version of the game wrote after a win of First Cut and the keys nllr.
+const won_logbook_hex = """
+  16851c178261162f3e01ab02f583058766c134076ac13682c0eb49c13682c06f72c13682c06f72c1
+  3682c06f72c13682c06f72c13682c06f72c13682c06f72c13682c06f72c13682c06f72c13682c05d
+  23c1340761c1585e02c1340771c13682c06f72c13682c06f72c13682c05d23c13682c05d23c13682
+  c047a3c13682c047a3c13682c047a3c13682c0eb49c13682c047a3c13682c0eb49c13682c0eb49c1
+  3682c0eb49c13682c06f72c13682c06f72c13682c06f72c13682c06f72c13682c05d23c1340761c1
+  3143c08d5ac1340761c13143c08d5ac1340766c13682c06f72c13682c06f72c13682c06f72c13682
+  c06f72c13682c0eb49c13682c06f720162c1340762c13682c06f72c13682c06f72c070efe060e060
+  e060e060e060e060e060e060e060e0
+  """
+
+fn won_logbook() -> List<u8> {
+  codec.from_hex(won_logbook_hex.replace("\n", "")) else panic("it's written in hex")
+}
+
+test "the same keys still write the same logbook" {
+  with_state_folder(() => {
+    quit(open_game(), after: "{first_win}nllr")
+    expect scenarios.read_file_bytes(logbook_file) == won_logbook()
+  })
+}
+
+test "an earlier version's logbook opens, with each lake's score and undo history" {
+  with_state_folder(() => {
+    scenarios.write_file(logbook_file, won_logbook())
+    game = open_game()
+    expect screen_of(game).contains("Overlap") and keeper_on(screen_of(game)) == (1, 5)
+    expect keeper_on(press(game, "u")) == (3, 5)
+    expect shows_win(press(game, "p"))
+    undone = press(game, "u")
+    expect keeper_on(undone) == (10, 6) and hut_on(undone) == (13, 5)
+  })
+}
+
 test "an undo or a change of lake is saved too" {
   with_state_folder(() => {
     quit(reopen_after("lll1"), after: "uu")
@@ -349,6 +387,83 @@ test "she's told of a damaged logbook even if the sync after its renaming fails"
     expect has_line(screen_of(game), "The logbook was damaged, so it's been set aside.")
     quit(game, after: first_win)
     expect opens_won() and scenarios.read_file("{logbook_file}.damaged-1") == "rubbish"
+  })
+}
+
+// A disk on which setting a file aside reports an error, and yet has happened.
+type DoubtfulRenames {}
+
+DoubtfulRenames is FileControl {
+  forward reopen, check_write_access_in, open_append, append, set_crash_log, set_crash_file
+  forward make_pipe_in, remove_in, remove_folder_in, swap_in, link_in, symlink_in, any_link_in
+  forward chmod_in, chown_in, set_times_in, flock, sync_filesystem, send_to_drive, set_attribute
+  forward clone_file
+
+  fn rename_new_in(
+    self,
+    from_folder: OpenFile,
+    from: [u8],
+    to_folder: OpenFile,
+    to: [u8],
+  ) -> FileControl.rename_new_in {
+    renamed = FileControl.rename_new_in(from_folder, from, to_folder, to)
+    if renamed is :done { :failed(:other) } else { renamed }
+  }
+}
+
+fn main_with_doubtful_renames() -> u8 {
+  with FileControl = DoubtfulRenames {} { main.main() }
+}
+
+test "she's told of a damaged logbook even if its renaming reports an error, and yet has happened" {
+  settings: List<Str> = ["XDG_STATE_HOME=/here/state"]
+  scenarios.run(main_with_doubtful_renames, autostart: false, settings: settings, () => {
+    quit(open_game())
+    scenarios.write_file(logbook_file, "rubbish")
+    game = open_game()
+    expect has_line(screen_of(game), "The logbook was damaged, so it's been set aside.")
+    quit(game, after: first_win)
+    expect opens_won() and scenarios.read_file("{logbook_file}.damaged-1") == "rubbish"
+  })
+}
+
+test "a logbook that's a symbolic link is left alone, and she plays afresh" {
+  with_state_folder(() => {
+    quit(open_game(), after: first_win)
+    io.rename("state/circles/logbook", "state/circles/real")
+    file_details.make_symlink("real", "state/circles/logbook")
+    real = io.read("state/circles/real")
+
+    game = open_game()
+    opened = press(game, "")
+    expect keeper_on(opened) == (4, 5) and opened.contains("Not saved")
+    expect not opened.contains("★") and not opened.contains("damaged")
+    expect press(game, "l").contains("Not saved")
+    quit(game)
+    expect file_details.link_target("state/circles/logbook") == "real".bytes
+    expect io.read("state/circles/real") == real
+    expect io.list_names("state/circles") == ["logbook", "real"]
+  })
+}
+
+test "quitting doesn't remake a logbook that was removed after the last save" {
+  with_state_folder(() => {
+    game = open_game()
+    _ = press(game, "l")
+    io.remove("state/circles/logbook")
+    quit(game)
+    expect io.list_names("state/circles").is_empty()
+    expect keeper_on(screen_of(open_game())) == (4, 5)
+  })
+}
+
+test "--help and a stray operand need no terminal, and don't make the logbook's folder" {
+  with_state_folder(() => {
+    help = scenarios.run_command("--help")
+    expect help.exit_code == 0 and help.stdout.starts_with("usage: circles")
+    refused = scenarios.run_command("3")
+    expect refused.exit_code == 2 and refused.stderr.contains("doesn't take any operands")
+    expect not io.exists("state")
   })
 }
 

@@ -1,12 +1,9 @@
 import random
+import /test/notation { commands_of, wasted_day }
 import ./app { Command }
 
 fn lines_for(app: App) -> List<Text> {
   for_app(app).flat_map(said => said.text.lines().map(line => "{line}"))
-}
-
-fn moves_of(written: Str) -> List<Command> {
-  levels.parse_moves(written).map(move => Command.play(move))
 }
 
 fn after(app: App, commands: [Command]) -> App {
@@ -20,14 +17,14 @@ fn after(app: App, commands: [Command]) -> App {
 fn late_play(seed: u64) -> List<App> {
   var rng = random.new(seed)
   var app = after(App.new(), List.filled(rng.below(levels.all.size), Command.next_lake))
-  for _ in 0..3 { app = after(app, moves_of(">>>1^>vv<<^^xz>v<<<")) }
+  for _ in 0..3 { app = after(app, commands_of("{wasted_day}>v<<<")) }
   expect app.now.game.day == 3 and app.now.game.has_turned_today
 
   // The last day's work matters most, so she's usually near the end.
-  solution = moves_of(app.level().solution)
+  solution = commands_of(app.level().solution)
   app = after(app, solution[..solution.size - rng.below(1 + rng.below(solution.size))])
 
-  commands = moves_of("^^>>vv<<123xz") + [:saw, :undo]
+  commands = commands_of("^^>>vv<<123xz_") + [:undo]
   var states = List<App>()
   for _ in 0..20 {
     states.push(app)
@@ -40,7 +37,7 @@ fn late_play(seed: u64) -> List<App> {
 // Whether the game is on, and every key for a move is refused.
 fn is_stuck(app: App) -> Bool {
   app.now.game.status() is :working
-    and moves_of("^>v<123xz").all(command => after(app, [command]).refusal is not none)
+    and commands_of("^>v<123xz").all(command => after(app, [command]).refusal is not none)
 }
 
 test "the thaw never comes unannounced, and the warning is never a false alarm" (seed: u64) {

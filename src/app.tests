@@ -1,10 +1,7 @@
 import random
+import /test/notation { commands_of, obey_all, wasted_day }
 import ./grid
 import ./helpers { game_on }
-
-fn App.type_moves(edit self, moves: Str) {
-  for move in levels.parse_moves(moves) { @obey(:play(move)) }
-}
 
 fn app_on(name: Str) -> App {
   var app = App.new()
@@ -14,9 +11,9 @@ fn app_on(name: Str) -> App {
 
 test "undo takes back a turn, a whole cut, a stake or a whole walk" {
   var app = App.new(), seen = List<Position>()
-  for moves in ["^>>>>>>>>v", "2", "saw", "x", "x", ">>>>^", ">"] {
+  for moves in ["^>>>>>>>>v", "2", "_", "x", "x", ">>>>^", ">"] {
     seen.push(app.now)
-    if moves == "saw" { app.obey(:saw) } else { app.type_moves(moves) }
+    obey_all(edit app, moves)
   }
 
   expect app.now.game.status() is :won
@@ -31,9 +28,9 @@ test "undo takes back a turn, a whole cut, a stake or a whole walk" {
 
 test "undo stops at the edge of thin ice" {
   var app = app_on("Rotten Ice")
-  app.type_moves("^>>>>>>")
+  obey_all(edit app, "^>>>>>>")
   at_edge = app.now
-  app.type_moves(">")
+  obey_all(edit app, ">")
   expect app.now.game.lake.at(app.now.game.keeper) is :cracked
   app.obey(:undo)
   expect app.now == at_edge
@@ -44,7 +41,7 @@ fn App.expect_undone_singly(edit self, runs: [Str]) {
   var seen = List<Position>()
   for moves in runs {
     seen.push(@now)
-    @type_moves(moves)
+    obey_all(edit self, moves)
   }
 
   var undone = copy self
@@ -87,7 +84,7 @@ test "a haul by Space needs no stake, and is undone apart from the steps around 
 
 test "Space hauls when the only rim that's left is out of her reach" {
   var app = app_with(".~.\n~.~\n~B~\n~.~\n~W~", 1, 1)
-  app.type_moves("1")
+  obey_all(edit app, "1")
   app.obey(:saw)
   expect app.now.game.boats.ashore == 1 and app.now.game.keeper == grid.Spot { x: 1, y: 4 }
 }
@@ -95,7 +92,7 @@ test "Space hauls when the only rim that's left is out of her reach" {
 test "Space won't cross thin ice or leave it, even to haul" {
   var app = app_with(".=B.W", 0, 0)
   (moves, refusal) = each(("", Refusal.cut_off), (">", :on_thin_ice), ("1>", :on_thin_ice))
-  app.type_moves(moves)
+  obey_all(edit app, moves)
   before = app.history_of(0)
   app.obey(:saw)
   expect app.refusal == refusal and app.history_of(0) == before
@@ -103,14 +100,14 @@ test "Space won't cross thin ice or leave it, even to haul" {
 
 test "steps that follow an undo begin a new run" {
   var app = App.new()
-  app.type_moves(">>>1")
+  obey_all(edit app, ">>>1")
   app.obey(:undo)
   app.expect_undone_singly(["^^"])
 }
 
 test "restarting a lake can be undone" {
   var app = App.new()
-  app.type_moves(">>>1")
+  obey_all(edit app, ">>>1")
   before = app.now
   app.obey(:restart)
   expect app.now.game == app.level().new_game()
@@ -120,11 +117,11 @@ test "restarting a lake can be undone" {
 
 test "a lake waits as she left it, even if won or thawed, whatever she does on another" {
   var app = App.new()
-  app.type_moves(each(">>>1", app.level().solution, ">>>1^>vv<<^^xz>v<<<".repeat(4) + ">>>1"))
+  obey_all(edit app, each(">>>1", app.level().solution, "{wasted_day}>v<<<".repeat(4) + ">>>1"))
   left = app.history_of(0)
   (away, back) = each((Command.next_lake, Command.previous_lake), (:previous_lake, :next_lake))
   app.obey(away)
-  app.type_moves(">>>1")
+  obey_all(edit app, ">>>1")
   for command in [Command.restart, :undo, :undo, :undo, :undo] { app.obey(command) }
   expect app.now.level_index != 0 and app.now.game == app.level().new_game()
 
@@ -134,9 +131,9 @@ test "a lake waits as she left it, even if won or thawed, whatever she does on a
 
 test "steps after she comes back begin a new run" {
   var app = App.new()
-  app.type_moves(">>>")
+  obey_all(edit app, ">>>")
   app.obey(:next_lake)
-  app.type_moves(each("", ">>"))
+  obey_all(edit app, each("", ">>"))
   app.obey(:previous_lake)
   app.expect_undone_singly([">>"])
 }
@@ -144,7 +141,7 @@ test "steps after she comes back begin a new run" {
 test "a restart, a change of lake and a solution each go by the lake that she's on" {
   (index, count) = (each(0..levels.all.size), levels.all.size)
   var app = app_on(levels.all[index].name)
-  app.type_moves(">>>1")
+  obey_all(edit app, ">>>1")
   (command, lakes_on) =
     each((Command.restart, 0), (:watch, 0), (:next_lake, 1), (Command.previous_lake, count - 1))
   app.obey(command)
@@ -153,7 +150,7 @@ test "a restart, a change of lake and a solution each go by the lake that she's 
 
 test "a refused move leaves nothing to undo" {
   var app = App.new()
-  app.type_moves(">>>1xx")
+  obey_all(edit app, ">>>1xx")
   expect app.refusal == :uncut
   app.obey(:undo)
   expect app.now.game.circle is none
@@ -161,27 +158,27 @@ test "a refused move leaves nothing to undo" {
 
 test "a slower win doesn't replace the best" {
   var app = App.new()
-  app.type_moves(app.level().solution)
+  obey_all(edit app, app.level().solution)
   app.obey(:restart)
-  app.type_moves(">>>1^>vv<<^^xz>v1<<<{app.level().solution}")
+  obey_all(edit app, "{wasted_day}>v1<<<{app.level().solution}")
   expect app.now.game.status() is :won and app.now.game.day == 2 and app.best_days.get(0) == 1
 }
 
 test "a quicker win replaces the best, and each lake has its own" {
   var app = App.new()
-  app.type_moves(">>>1^>vv<<^^xz>v1<<<{app.level().solution}")
+  obey_all(edit app, "{wasted_day}>v1<<<{app.level().solution}")
   expect app.best_days == Map.of_pairs([(0, 2)])
   app.obey(:next_lake)
-  app.type_moves(app.level().solution)
+  obey_all(edit app, app.level().solution)
   app.obey(:previous_lake)
   app.obey(:restart)
-  app.type_moves(app.level().solution)
+  obey_all(edit app, app.level().solution)
   expect app.best_days == Map.of_pairs([(0, 1), (1, 3)])
 }
 
 test "whatever is played can be undone, back to the start" (commands: List<Command>) {
   var app = App.new()
-  app.type_moves(">>>>")
+  obey_all(edit app, ">>>>")
   for command in commands { app.obey(command) }
   for _ in levels.all {
     for _ in 0..=commands.size { app.obey(:undo) }
@@ -247,19 +244,18 @@ test "every lake's solution is undone in the same stages as in the model" {
   level = levels.all[each(0..levels.all.size)]
   var app = App.new(), model = Model {}
   while app.level().name != level.name { app.obey_beside(edit model, :next_lake) }
-  for move in levels.parse_moves(level.solution) { app.obey_beside(edit model, :play(move)) }
+  for command in commands_of(level.solution) { app.obey_beside(edit model, command) }
   app.undo_all_beside(edit model)
 }
 
 test "from any point on any lake, each undo agrees with the model" (seed: u64) {
   var rng = random.new(seed), model = Model {}
   var app = App { now: Position.start_of(rng.below(levels.all.size)) }
-  solution = levels.parse_moves(app.level().solution)
-  for move in solution[..rng.below(solution.size + 1)] { app.obey_beside(edit model, :play(move)) }
+  solution = commands_of(app.level().solution)
+  for command in solution[..rng.below(solution.size + 1)] { app.obey_beside(edit model, command) }
 
   // She mostly keeps working, since a fresh start takes her away from the thin ice and the hooks.
-  common =
-    levels.parse_moves("^^>>vv<<123xz").map(move => Command.play(move)) + [:saw, :undo, :undo]
+  common = commands_of("^^>>vv<<123xz_") + [:undo, :undo]
   rare: List<Command> = [
     :watch,
     :help,

@@ -1,24 +1,18 @@
 import random
+import /test/notation { commands_of, deed_of, obey_all }
 import ./app { App, Command }
 import ./levels
 
-fn moves(written: Str) -> Deed { :moves(levels.parse_moves(written)) }
-
 fn reopened(app: App) -> App { App.from_logbook(Logbook.decode(app.logbook().encode())) }
-
-fn type_moves(edit app: App, written: Str) {
-  for move in levels.parse_moves(written) { app.obey(:play(move)) }
-}
 
 // She follows some or all of the solution on a few lakes, and then strays from it.
 fn random_play(seed: u64) -> App {
   var rng = random.new(seed), app = App.new()
-  commands = levels.parse_moves("^^>>vv<<123xz").map(move => Command.play(move))
-    + [:saw, :saw, :undo, :undo, :restart, :help, :list]
+  commands = commands_of("^^>>vv<<123xz__") + [:undo, :undo, :restart, :help, :list]
   for _ in 0..3 {
     app.obey(:go_to(rng.below(levels.all.size)))
     solution = app.level().solution
-    type_moves(edit app, solution.first_bytes(rng.below(2 * solution.size)))
+    obey_all(edit app, solution.first_bytes(rng.below(2 * solution.size)))
     for _ in 0..rng.below(20) { app.obey(commands[rng.below(commands.size)]) }
   }
 
@@ -34,7 +28,7 @@ test "she comes back to every position, old cut, score and undo that she left" (
 
 test "a refusal, an animation or an open page doesn't come back" {
   var app = App.new()
-  type_moves(edit app, ">>>1")
+  obey_all(edit app, ">>>1")
   app.obey(each(:play(:turn(:clockwise)), :saw, :watch, :help, Command.list))
   back = reopened(app)
   expect back.now == app.now and back.refusal is none and not back.is_animating()
@@ -43,16 +37,16 @@ test "a refusal, an animation or an open page doesn't come back" {
 
 test "steps after she reopens the game begin a new run" {
   var app = App.new()
-  type_moves(edit app, ">>>")
+  obey_all(edit app, ">>>")
   var back = reopened(app)
-  type_moves(edit back, ">")
+  obey_all(edit back, ">")
   back.obey(:undo)
   expect back.now == app.now
 }
 
 test "any flipped bit, missing end or extra byte is damage" {
   saved =
-    Logbook { level_index: 1, pages: [Page { deeds: [moves(">>>1")], best_days: 2 }] }.encode()
+    Logbook { level_index: 1, pages: [Page { deeds: [deed_of(">>>1")], best_days: 2 }] }.encode()
   expect Logbook.decode(saved + [0]) fails Damaged {}
   for at, byte in saved {
     expect Logbook.decode(saved[..at]) fails Damaged {}
@@ -66,7 +60,7 @@ test "any flipped bit, missing end or extra byte is damage" {
 
 test "a logbook with an illegal move, an impossible score or too many lakes is damaged" {
   pages: List<Page> = each(
-    [Page { deeds: [moves("1")], best_days: none }],
+    [Page { deeds: [deed_of("1")], best_days: none }],
     [Page { deeds: [], best_days: 0 }],
     [Page { deeds: [], best_days: 5 }],
     List.filled(12, Page { deeds: [], best_days: none }),

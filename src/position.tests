@@ -1,3 +1,4 @@
+import /test/notation { wasted_day }
 import ./grid { Spot }
 
 fn Position.play_all(edit self, moves: Str) {
@@ -24,7 +25,7 @@ test "a disc that has turned leaves a scar, which the next disc carries" {
 
 test "a scar is carried either way round, and stays where it was left on the next day" {
   var position = Position.start_of(0)
-  position.play_all(">>>1^>vv<<^^xz>>>v1^>vv<<^^")
+  position.play_all("{wasted_day}>>>v1^>vv<<^^")
   (turns, x, y) = each(("z", 9, 6), ("xxx", 9, 6), ("zz", 10, 5), ("xxxxx", 9, 4))
   position.play_all(turns)
   expect position.has_scar_at(x, y) and position.has_scar_at(6, 5)

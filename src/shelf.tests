@@ -1,5 +1,5 @@
 import system { FakeDisk, FakeEnv }
-import ./levels
+import /test/notation { obey_all }
 
 with Fs, Disk, FileInfo, FileControl = FakeDisk.new()
 
@@ -16,7 +16,7 @@ fn Sitting.new() -> Sitting {
 
 // Makes the moves, and returns whether they were saved.
 fn Sitting.play(edit self, moves: Str) -> Bool {
-  for move in levels.parse_moves(moves) { @app.obey(:play(move)) }
+  obey_all(edit @app, moves)
   @shelf.save(@app.logbook()) catch _ { return false }
   true
 }

@@ -1,19 +1,16 @@
 // Times the built program with 10,000 things to undo, of each of the kinds that cost the most.
-import /src/app { App, Command }
+import /src/app { App }
 import /src/levels
 import /src/shelf { Shelf }
+import ./notation { obey_all }
 import ./player { Player }
 
 const things_to_undo = 10_000
 
-fn moves(written: Str) -> List<Command> {
-  levels.parse_moves(written).map(move => Command.play(move))
-}
-
 // On Skerries, this moves the hut out of the way, and then turns the largest disc on each day
 // that's left. That leaves about as many old cuts on one disc as there can be.
 fn scar_skerries(edit app: App) {
-  for command in moves(levels.all[2].solution.lines()[0]) { app.obey(command) }
+  obey_all(edit app, levels.all[2].solution.lines()[0])
   while app.now.game.day < app.now.game.last_day {
     while app.now.game.keeper.x != 10 {
       app.obey(:play(:walk(if app.now.game.keeper.x < 10 { :east } else { :west })))
@@ -23,7 +20,7 @@ fn scar_skerries(edit app: App) {
       app.obey(:play(:walk(if app.now.game.keeper.y < 4 { :south } else { :north })))
     }
 
-    for command in moves("3") + [:saw] + moves("x") { app.obey(command) }
+    obey_all(edit app, "3_x")
     if app.refusal is some(refusal) { panic("the disc didn't turn: {refusal.message}") }
   }
 }
@@ -41,7 +38,7 @@ fn long_game(pastime: Pastime) -> App {
       app.obey(:play(:turn(:clockwise)))
     } else {
       if app.now.game.has_turned_today { app.obey(:undo) }
-      for command in moves("3") + [:saw] { app.obey(command) }
+      obey_all(edit app, "3_")
     }
   }
 

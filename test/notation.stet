@@ -1,0 +1,25 @@
+// How the tests and the scripts write down play. Moves are written as in a lake's solution, with
+// ^ > v < for steps, and _ stands for Space.
+import /src/app { App, Command }
+import /src/history { Deed }
+import /src/levels
+
+// From any lake's start, these moves turn a small disc to no purpose. She ends on its rim.
+pub const wasted_day = ">>>1^>vv<<^^xz"
+
+pub fn commands_of(moves: Str) -> List<Command> {
+  var commands = List<Command>()
+  for index, between_spaces in moves.split('_').list() {
+    if index > 0 { commands.push(:saw) }
+    for move in levels.parse_moves(between_spaces) { commands.push(:play(move)) }
+  }
+
+  commands
+}
+
+pub fn obey_all(edit app: App, moves: Str) {
+  for command in commands_of(moves) { app.obey(command) }
+}
+
+// A logbook has only the steps that Space took, so these moves can't include a _.
+pub fn deed_of(moves: Str) -> Deed { :moves(levels.parse_moves(moves)) }

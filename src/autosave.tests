@@ -6,12 +6,13 @@ import system { OpenFile }
 import unix { FileControl }
 import extra/tui
 import server/scenarios { HostProcess, becomes_true, start_command }
+import /test/notation { as_typed, first_hook, first_win, first_win_on_foot }
 import ./main
+import ./screens { hut_on, keeper_on, lines_on }
 
 with scenarios
 
 const logbook_file = "state/circles/logbook"
-const first_win = "kllllllllj2_xx_"
 
 // A scene's working folder is /here.
 fn with_state_folder(scene: fn()) {
@@ -30,15 +31,22 @@ fn open_game() -> HostProcess {
   game
 }
 
-// Types the keys, where _ stands for Space, and returns the screen once it has come to rest.
-fn press(game: HostProcess, keys: Str) -> Text {
-  game.type_text(keys.replace("_", " "))
+fn press(game: HostProcess, keys: Str) { game.type_text(as_typed(keys)) }
+
+// Returns the screen once it has come to rest, and a quick disk has saved the game.
+fn settle(game: HostProcess) -> Text {
   scenarios.wait(900ms)
   screen_of(game)
 }
 
+// Types the keys, and returns the screen once it has come to rest.
+fn play(game: HostProcess, keys: Str) -> Text {
+  press(game, keys)
+  settle(game)
+}
+
 fn quit(game: HostProcess, after: Str = "") {
-  game.type_text("{after.replace("_", " ")}q")
+  press(game, "{after}q")
   expect game.wait_for_exit(10s) == 0
 }
 
@@ -47,30 +55,12 @@ fn reopen_after(keys: Str) -> HostProcess {
   open_game()
 }
 
-// The cell whose lower row is drawn with these characters.
-fn cell_of(screen: Str, drawn: Str) -> (Int, Int)? {
-  for row, line in screen.lines() {
-    (before, after) = line.cut_text(drawn)
-    if after is not none { return (before.char_count() / 4, (row - 1) / 2) }
-  }
-
-  none
-}
-
-fn keeper_on(screen: Str) -> (Int, Int)? { cell_of(screen, "/▛▜\\") }
-
-fn hut_on(screen: Str) -> (Int, Int)? { cell_of(screen, "▐▛▜▌") }
-
-fn has_line(screen: Str, words: Str) -> Bool {
-  screen.lines().any(line => line.words().list().join(" ") == words)
-}
-
 fn shows_win(screen: Str) -> Bool {
   screen.contains("First Cut  ★ best 1") and keeper_on(screen) == (15, 5)
 }
 
 fn opens_won() -> Bool {
-  opened = press(open_game(), "")
+  opened = settle(open_game())
   shows_win(opened) and not opened.contains("Not saved")
 }
 
@@ -78,8 +68,8 @@ type Exit = quit | ctrl_c | terminate | hang_up | kill | power_cut
 
 fn end_by(game: HostProcess, exit: Exit) {
   match exit {
-    :quit => game.type_text("q")
-    :ctrl_c => game.type_text("\x03")
+    :quit => press(game, "q")
+    :ctrl_c => press(game, "\x03")
     :terminate => game.signal(:term)
     :hang_up => game.signal(:hup)
     :kill => game.signal(:kill)
@@ -94,7 +84,7 @@ test "however the game ends, it opens where she stopped, with her undo history" 
   exit = each(Exit.all)
   with_state_folder(() => {
     first = open_game()
-    first.type_text("nkllllllllllj2 xx")
+    press(first, "nkllllllllllj2_xx")
     scenarios.wait(if exit is :kill | :power_cut { 1s } else { 1ms })
     if exit is :quit { quit(first) } else { end_by(first, exit) }
     expect first.wait_for_exit(10s) is not none
@@ -103,14 +93,12 @@ test "however the game ends, it opens where she stopped, with her undo history" 
     opened = screen_of(second)
     expect opened.contains("Overlap") and opened.contains("Day 1 of")
     expect keeper_on(opened) == (9, 6) and hut_on(opened) == (12, 5)
-    expect has_line(
-      opened,
-      "Turn it as often as you like, or plant the stake again to start a new day.",
-    )
+    expect lines_on(opened)
+      .has("Turn it as often as you like, or plant the stake again to start a new day.")
 
-    undone = press(second, "uu")
+    undone = play(second, "uu")
     expect keeper_on(undone) == (13, 4) and hut_on(undone) == (10, 5)
-    expect has_line(undone, "The disc is free. Turn it with z or x.")
+    expect lines_on(undone).has("The disc is free. Turn it with z or x.")
   })
 }
 
@@ -119,14 +107,11 @@ test "a change that's made during a slow save is saved before the game ends" {
   with_state_folder(() => {
     first = open_game()
     scenarios.set_disk_fault(:slow(200ms))
-    first.type_text("l")
+    press(first, "l")
     scenarios.wait(50ms)
-    first.type_text(if exit is :quit { "llq" } else if exit is :ctrl_c { "ll\x03" } else { "ll" })
+    press(first, if exit is :quit { "llq" } else if exit is :ctrl_c { "ll\x03" } else { "ll" })
     expect becomes_true(1s, () => exit is :quit | :ctrl_c or keeper_on(screen_of(first)) == (7, 5))
-    if exit is :terminate | :hang_up {
-      first.signal(if exit is :terminate { :term } else { :hup })
-    }
-
+    if exit is :terminate | :hang_up { end_by(first, exit) }
     expect first.wait_for_exit(10s) is not none
     scenarios.set_disk_fault(:ok)
     expect keeper_on(screen_of(open_game())) == (7, 5)
@@ -134,18 +119,18 @@ test "a change that's made during a slow save is saved before the game ends" {
 }
 
 test "on a very slow disk, a win is saved after the terminal closes or a request to terminate" {
-  signal = each(unix.SignalKind.hup, :term)
+  exit = each(Exit.hang_up, :terminate)
   with_state_folder(() => {
     quit(open_game())
     scenarios.set_disk_fault(:slow(2s))
     game = start_command("", has_terminal: true)
-    _ = press(game, "kllllllllj2_xx")
+    _ = play(game, first_hook)
     scenarios.wait(15s)
-    game.type_text("k")
+    press(game, "k")
     scenarios.wait(100ms)
-    game.type_text(" ")
+    press(game, "_")
     expect becomes_true(1s, () => screen_of(game).contains("★ best 1"))
-    game.signal(signal)
+    end_by(game, exit)
     expect game.wait_for_exit(15s) is not none
     scenarios.set_disk_fault(:ok)
     expect opens_won()
@@ -172,17 +157,17 @@ fn stop_once_off_screen(game: HostProcess) -> Duration {
 test "a win that comes together with Ctrl-Z is saved before the game is suspended" {
   with_state_folder(() => {
     first = open_game()
-    _ = press(first, "kllllllllj2_xx")
+    _ = play(first, first_hook)
     scenarios.set_disk_fault(:slow(200ms))
-    first.type_text(" {ctrl_z}")
+    press(first, "_{ctrl_z}")
     expect stop_once_off_screen(first) < 1s
     scenarios.set_disk_fault(:ok)
 
     second = open_game()
-    opened = press(second, "")
+    opened = settle(second)
     expect shows_win(opened) and opened.contains("Not saved")
     quit(second)
-    first.signal(:kill)
+    end_by(first, :kill)
     expect first.wait_for_exit(1s) is not none and opens_won()
   })
 }
@@ -194,11 +179,11 @@ type DiskState = quick | slow(Duration) | mended
 fn check_leaving(disk: DiskState, leave: fn(HostProcess)) {
   with_state_folder(() => {
     game = open_game()
-    _ = press(game, "")
+    _ = settle(game)
     if disk is :slow(sync) { scenarios.set_disk_fault(:slow(sync)) }
     if disk is :mended { scenarios.set_disk_fault(:full) }
     for _ in 0..2 {
-      game.type_text("l")
+      press(game, "l")
       scenarios.wait(50ms)
     }
 
@@ -226,7 +211,7 @@ test "on any page and any disk that works, all her play is saved before Ctrl-Z s
   (page, is_too_small) = each(("", false), ("?", false), ("m", false), ("w", false), ("", true))
   check_leaving(each(working_disks), game => {
     if is_too_small { game.resize(40, 10) }
-    game.type_text("{page}{ctrl_z}")
+    press(game, "{page}{ctrl_z}")
   })
 }
 
@@ -234,14 +219,14 @@ test "Ctrl-Z waits no longer than a failing save takes, or a minute, and play th
   (fault, wait) = each((scenarios.DiskFault.error, 0s), (scenarios.DiskFault.slow(90s), 1m))
   with_state_folder(() => {
     game = open_game()
-    _ = press(game, "")
+    _ = settle(game)
     scenarios.set_disk_fault(fault)
-    game.type_text("l{ctrl_z}")
+    press(game, "l{ctrl_z}")
     expect wait <= stop_once_off_screen(game) <= wait + 100ms
     scenarios.set_disk_fault(:ok)
     game.signal(:cont)
     scenarios.wait(1m)
-    resumed = press(game, "l")
+    resumed = play(game, "l")
     expect keeper_on(resumed) == (6, 5) and not resumed.contains("Not saved")
     quit(game)
     expect keeper_on(screen_of(open_game())) == (6, 5)
@@ -252,31 +237,31 @@ test "a game whose last save outlasts its minute is ended then" {
   exit = each(Exit.terminate, :hang_up)
   with_state_folder(() => {
     game = open_game()
-    _ = press(game, "")
+    _ = settle(game)
     scenarios.set_disk_fault(:slow(90s))
-    _ = press(game, "l")
+    _ = play(game, "l")
     end_by(game, exit)
     expect game.wait_for_exit(59s) is none and game.wait_for_exit(2s) is not none
   })
 }
 
 test "a signal that comes while Ctrl-Z is waiting ends the game, and doesn't suspend it" {
-  signal = each(unix.SignalKind.term, :hup)
+  exit = each(Exit.terminate, :hang_up)
   check_leaving(:slow(1s), game => {
-    game.type_text(ctrl_z)
+    press(game, ctrl_z)
     scenarios.wait(50ms)
-    game.signal(signal)
+    end_by(game, exit)
     expect game.wait_for_exit(5s) is not none and game.terminal_output().count(off_screen) == 1
   })
 }
 
 test "a restart can still be undone after she reopens the game, and keeps her best score" {
   with_state_folder(() => {
-    game = reopen_after("kllllllllj2_xxllllklr")
+    game = reopen_after("{first_win_on_foot}r")
     opened = screen_of(game)
     expect opened.contains("First Cut  ★ best 1") and keeper_on(opened) == (4, 5)
-    expect has_line(press(game, "u"), "Press n for the next lake, or r to play this one again.")
-    undone = press(game, "u")
+    expect lines_on(play(game, "u")).has("Press n for the next lake, or r to play this one again.")
+    undone = play(game, "u")
     expect keeper_on(undone) == (14, 5) and undone.contains("It's on the hook.")
     expect undone.contains("★ best 1")
   })
@@ -284,11 +269,11 @@ test "a restart can still be undone after she reopens the game, and keeps her be
 
 test "a win by Space is saved, and one undo takes back the whole press after she reopens" {
   with_state_folder(() => {
-    game = reopen_after("kllllllllj2_xx_")
+    game = reopen_after(first_win)
     opened = screen_of(game)
     expect opened.contains("All ashore in 1 day.") and opened.contains("★ best 1")
     expect keeper_on(opened) == (15, 5)
-    undone = press(game, "u")
+    undone = play(game, "u")
     expect keeper_on(undone) == (10, 6) and hut_on(undone) == (13, 5)
     expect undone.contains("★ best 1")
   })
@@ -322,9 +307,9 @@ test "an earlier version's logbook opens, with each lake's score and undo histor
     scenarios.write_file(logbook_file, won_logbook())
     game = open_game()
     expect screen_of(game).contains("Overlap") and keeper_on(screen_of(game)) == (1, 5)
-    expect keeper_on(press(game, "u")) == (3, 5)
-    expect shows_win(press(game, "p"))
-    undone = press(game, "u")
+    expect keeper_on(play(game, "u")) == (3, 5)
+    expect shows_win(play(game, "p"))
+    undone = play(game, "u")
     expect keeper_on(undone) == (10, 6) and hut_on(undone) == (13, 5)
   })
 }
@@ -342,16 +327,17 @@ test "an undo or a change of lake is saved too" {
 test "a solution that she watched isn't recorded as hers" {
   with_state_folder(() => {
     first = open_game()
-    expect press(first, "klllj1_xhk1_xhk1_xhkklllllj2_xxkllljlllk").contains("All ashore in 4 days")
-    expect press(first, "nw").contains("how the old keeper did it")
+    expect play(first, "klllj1_xhk1_xhk1_xhkklllllj2_xxkllljlllk").contains("All ashore in 4 days")
+    expect play(first, "nw").contains("how the old keeper did it")
     scenarios.wait(30s)
     quit(first)
 
     second = open_game()
-    list = press(second, "m")
-    expect has_line(list, "1 First Cut par 1 best 4 won") and has_line(list, "> 2 Overlap par 3")
-    expect has_line(list, "Cleared 1 of 11. Stars 0.")
-    expect press(second, "jq").contains("2/11 Overlap") and second.exit_code() is none
+    list = play(second, "m")
+    expect lines_on(list).has("1 First Cut par 1 best 4 won")
+      and lines_on(list).has("> 2 Overlap par 3")
+    expect lines_on(list).has("Cleared 1 of 11. Stars 0.")
+    expect play(second, "jq").contains("2/11 Overlap") and second.exit_code() is none
   })
 }
 
@@ -361,15 +347,15 @@ test "each damaged logbook is set aside, and she's told once" {
     quit(open_game(), after: "lll")
     scenarios.write_file(logbook_file, "rubbish")
     afresh = open_game()
-    expect has_line(screen_of(afresh), news) and keeper_on(screen_of(afresh)) == (4, 5)
+    expect lines_on(screen_of(afresh)).has(news) and keeper_on(screen_of(afresh)) == (4, 5)
     quit(afresh, after: "ll")
 
     mended = open_game()
-    expect not has_line(screen_of(mended), news) and keeper_on(screen_of(mended)) == (6, 5)
+    expect not lines_on(screen_of(mended)).has(news) and keeper_on(screen_of(mended)) == (6, 5)
     quit(mended)
 
     scenarios.write_file(logbook_file, "more rubbish")
-    expect has_line(screen_of(open_game()), news)
+    expect lines_on(screen_of(open_game())).has(news)
     expect scenarios.read_file("{logbook_file}.damaged-1") == "rubbish"
     expect scenarios.read_file("{logbook_file}.damaged-2") == "more rubbish"
   })
@@ -384,7 +370,7 @@ test "she's told of a damaged logbook even if the sync after its renaming fails"
     scenarios.main_host().edit_disk(disk => { disk.failing_changes = [3] })
     game = open_game()
     expect scenarios.read_file("{logbook_file}.damaged-1") == "rubbish"
-    expect has_line(screen_of(game), "The logbook was damaged, so it's been set aside.")
+    expect lines_on(screen_of(game)).has("The logbook was damaged, so it's been set aside.")
     quit(game, after: first_win)
     expect opens_won() and scenarios.read_file("{logbook_file}.damaged-1") == "rubbish"
   })
@@ -421,7 +407,7 @@ test "she's told of a damaged logbook even if its renaming reports an error, and
     quit(open_game())
     scenarios.write_file(logbook_file, "rubbish")
     game = open_game()
-    expect has_line(screen_of(game), "The logbook was damaged, so it's been set aside.")
+    expect lines_on(screen_of(game)).has("The logbook was damaged, so it's been set aside.")
     quit(game, after: first_win)
     expect opens_won() and scenarios.read_file("{logbook_file}.damaged-1") == "rubbish"
   })
@@ -435,10 +421,10 @@ test "a logbook that's a symbolic link is left alone, and she plays afresh" {
     real = io.read("state/circles/real")
 
     game = open_game()
-    opened = press(game, "")
+    opened = settle(game)
     expect keeper_on(opened) == (4, 5) and opened.contains("Not saved")
     expect not opened.contains("★") and not opened.contains("damaged")
-    expect press(game, "l").contains("Not saved")
+    expect play(game, "l").contains("Not saved")
     quit(game)
     expect file_details.link_target("state/circles/logbook") == "real".bytes
     expect io.read("state/circles/real") == real
@@ -449,7 +435,7 @@ test "a logbook that's a symbolic link is left alone, and she plays afresh" {
 test "quitting doesn't remake a logbook that was removed after the last save" {
   with_state_folder(() => {
     game = open_game()
-    _ = press(game, "l")
+    _ = play(game, "l")
     io.remove("state/circles/logbook")
     quit(game)
     expect io.list_names("state/circles").is_empty()
@@ -499,7 +485,7 @@ test "with only relative paths, she can win, but nothing is saved" {
       names = io.list_names(".")
       game = open_game()
       expect screen_of(game).contains("Not saved")
-      won = press(game, first_win)
+      won = play(game, first_win)
       expect shows_win(won) and won.contains("Not saved")
       quit(game)
       expect io.list_names(".") == names
@@ -517,7 +503,7 @@ test "with nowhere to save, it says so, and she can still win and quit" {
     () => {
       game = open_game()
       expect screen_of(game).contains("Not saved")
-      won = press(game, "kllllllllj2_xxllllkl")
+      won = play(game, first_win_on_foot)
       expect won.contains("All ashore in 1 day.") and won.contains("Not saved")
       quit(game)
       expect scenarios.read_file("plain") == "a file"
@@ -529,12 +515,12 @@ test "a failed save shows until one works, at the next change or as she quits" {
   (fault, is_changed) = (each(scenarios.DiskFault.full, :error), each(true, false))
   with_state_folder(() => {
     game = open_game()
-    expect not press(game, "l").contains("Not saved")
+    expect not play(game, "l").contains("Not saved")
     scenarios.set_disk_fault(fault)
-    expect press(game, "l").contains("Not saved")
+    expect play(game, "l").contains("Not saved")
     scenarios.set_disk_fault(:ok)
-    expect press(game, "").contains("Not saved")
-    if is_changed { expect not press(game, "k").contains("Not saved") }
+    expect settle(game).contains("Not saved")
+    if is_changed { expect not play(game, "k").contains("Not saved") }
     quit(game)
     expect keeper_on(screen_of(open_game())) == (6, if is_changed { 4 } else { 5 })
   })
@@ -547,14 +533,14 @@ test "a backup that's put back during play is kept, and the next game opens from
     io.rename("state/circles/logbook", "backup")
     backup = io.read("backup")
     game = open_game()
-    expect not press(game, "l").contains("Not saved")
+    expect not play(game, "l").contains("Not saved")
     if is_moved {
       io.rename("backup", "state/circles/logbook")
     } else {
       scenarios.write_file(logbook_file, backup)
     }
 
-    stepped = press(game, "l")
+    stepped = play(game, "l")
     expect keeper_on(stepped) == (6, 5) and stepped.contains("Not saved")
     quit(game)
     expect scenarios.read_file_bytes(logbook_file) == backup and opens_won()
@@ -565,14 +551,14 @@ test "a backup is kept even if it lands while a save is waiting for a slow disk"
   delay = 500ms + 1s * each(0..5)
   with_state_folder(() => {
     game = open_game()
-    _ = press(game, "")
+    _ = settle(game)
     backup = io.read("state/circles/logbook")
-    _ = press(game, "l")
+    _ = play(game, "l")
     scenarios.set_disk_fault(:slow(2s))
-    game.type_text("l")
+    press(game, "l")
     scenarios.wait(delay)
     scenarios.write_file(logbook_file, backup)
-    game.type_text("l")
+    press(game, "l")
     expect becomes_true(10s, () => screen_of(game).contains("Not saved"))
     quit(game)
     expect scenarios.read_file_bytes(logbook_file) == backup
@@ -582,11 +568,11 @@ test "a backup is kept even if it lands while a save is waiting for a slow disk"
 test "a logbook that's damaged during play is left alone, and saving goes on once it's removed" {
   with_state_folder(() => {
     game = open_game()
-    expect not press(game, "l").contains("Not saved")
+    expect not play(game, "l").contains("Not saved")
     scenarios.write_file(logbook_file, "rubbish")
-    expect press(game, "l").contains("Not saved") and scenarios.read_file(logbook_file) == "rubbish"
+    expect play(game, "l").contains("Not saved") and scenarios.read_file(logbook_file) == "rubbish"
     scenarios.remove_file(logbook_file)
-    expect not press(game, "l").contains("Not saved")
+    expect not play(game, "l").contains("Not saved")
     quit(game)
     expect keeper_on(screen_of(open_game())) == (7, 5)
     expect io.list_names("state/circles") == ["logbook"]
@@ -597,11 +583,11 @@ test "a game still knows its own logbook after either sync of a save has failed"
   good_syncs = each(0, 1)
   with_state_folder(() => {
     game = open_game()
-    expect not press(game, "").contains("Not saved")
+    expect not settle(game).contains("Not saved")
     scenarios.set_disk_fault(:error_after(good_syncs))
-    expect press(game, "l").contains("Not saved")
+    expect play(game, "l").contains("Not saved")
     scenarios.set_disk_fault(:ok)
-    expect not press(game, "l").contains("Not saved")
+    expect not play(game, "l").contains("Not saved")
     quit(game)
     expect keeper_on(screen_of(open_game())) == (6, 5)
   })
@@ -610,14 +596,14 @@ test "a game still knows its own logbook after either sync of a save has failed"
 test "a second game opens from the logbook, but never writes it" {
   with_state_folder(() => {
     first = open_game()
-    expect not press(first, "lll").contains("Not saved")
+    expect not play(first, "lll").contains("Not saved")
     second = open_game()
     expect keeper_on(screen_of(second)) == (7, 5) and screen_of(second).contains("Not saved")
     quit(first, after: "k")
-    expect press(second, "jj").contains("Not saved")
+    expect play(second, "jj").contains("Not saved")
     quit(second)
 
-    third = press(open_game(), "")
+    third = settle(open_game())
     expect keeper_on(third) == (7, 4) and not third.contains("Not saved")
   })
 }
@@ -627,7 +613,7 @@ test "of games that start at the same moment, just one saves" {
   with_state_folder(() => {
     games = simulate(only: [], () => {
       started = List.filled_by(3, _ => start_command("", has_terminal: true))
-      for steps, game in started { game.type_text("l".repeat(steps + 1)) }
+      for steps, game in started { press(game, "l".repeat(steps + 1)) }
       scenarios.wait(1m)
       started
     })
@@ -648,10 +634,10 @@ test "no crash, power cut or failing disk spoils the logbook, or loses what was 
       game = start_command("", has_terminal: true)
       for keys in ["l", "lq"] {
         scenarios.wait(100ms)
-        game.type_text(keys)
+        press(game, keys)
       }
 
-      if game.wait_for_exit(1m) is none { game.signal(:kill) }
+      if game.wait_for_exit(1m) is none { end_by(game, :kill) }
     })
 
     opened = screen_of(open_game())

@@ -1,6 +1,9 @@
+import /test/notation { as_typed, first_hook, first_stake, first_win, first_win_on_foot }
+import /test/notation { obey_all, wasted_day_keys }
 import ./grid { Spot }
 import ./helpers { invisible_text }
 import ./lake
+import ./screens { cell_on, her_coat, lines_on }
 
 // A Session runs the view with no terminal.
 type Player { app: App, session: ui.Session, is_unsaved: Bool = false }
@@ -9,11 +12,13 @@ fn Player.new() -> Player { Player { app: App.new(), session: ui.Session.new((80
 
 // Returns the screen just after these keys are typed.
 fn Player.frame_after(edit self, keys: Str) -> tui.Frame {
-  @session.send_keys(keys)
+  @session.send_keys(as_typed(keys))
   @session.render((edit provider) => with ui.View = edit provider { show(edit @app, @is_unsaved) })
 }
 
 fn Player.press(edit self, keys: Str) -> Text { @frame_after(keys).text() }
+
+fn Player.screen(edit self) -> Text { @press("") }
 
 // Returns the lines under the lake, just after these keys are typed.
 fn Player.advice_after(edit self, keys: Str) -> List<Text> {
@@ -29,12 +34,6 @@ fn Player.advice_color(edit self, line: Int) -> tui.Color? {
   runs[1 + canvas.rows + line].first_where(run => not run.text.is_blank())?.style.color
 }
 
-// The two rows of characters that are drawn on a cell of the lake.
-fn cell_on(screen: Str, x: Int, y: Int) -> List<Text> {
-  screen.lines()[1 + 2 * y..3 + 2 * y]
-    .map(line => line.pad_end(80).char_list()[4 * x..4 * x + 4].map(char => "{char}").join(""))
-}
-
 fn Player.is_at(self, x: Int, y: Int) -> Bool { @app.now.game.keeper == Spot { x, y } }
 
 // Returns the screens that follow, until nothing moves.
@@ -42,7 +41,7 @@ fn Player.watch(edit self) -> List<Text> {
   var screens = List<Text>()
   while @app.is_animating() {
     @session.advance(film.shot_time)
-    screens.push(@press(""))
+    screens.push(@screen())
   }
 
   screens
@@ -53,10 +52,6 @@ fn screen_after(keys: Str) -> Text {
   player.press(keys)
 }
 
-// On the first lake, these plant the stake by the hut, and then win.
-const first_stake = "kllllllllj2"
-const first_win = "{first_stake} xxllllkl"
-
 test "the first screen names the lake, and says what to do" {
   expect screen_after("")
     .contains(each("1/11 First Cut", "Huts 0/1", "Day 1 of 4", "onto the winch.", "q quit"))
@@ -64,12 +59,12 @@ test "the first screen names the lake, and says what to do" {
 
 test "the advice follows a lake from its stake to its winch" {
   var player = Player.new()
-  expect player.press(" ").contains("Plant the stake first")
+  expect player.press("_").contains("Plant the stake first")
   expect player.press("l2").contains("rock or shore")
   expect player.press("llllll").contains("won't budge")
   expect player.press("kllj2").contains("12 cells of the rim left to saw")
   expect player.press("x").contains("whole rim")
-  expect player.press(" ").contains("The disc is free")
+  expect player.press("_").contains("The disc is free")
   expect player.press("x").contains("a new day")
   expect player.press("x").contains("on the hook")
   expect player.press("lllllkl").contains("All ashore in 1 day. The old keeper did no better.")
@@ -80,7 +75,7 @@ test "the advice says whether Space can finish the rim, and if not, why" {
   expect screen_after("llllll1").contains("A hut is on the rim")
 
   // On Rotten Ice, this circle's rim crosses one cell of thin ice.
-  expect screen_after("nnnnnnkllllll1 ")
+  expect screen_after("nnnnnnkllllll1_")
     .contains("1 cell of the rim left to saw. She can't get there on firm ice.")
 }
 
@@ -90,7 +85,7 @@ test "on thin ice Space does nothing, and the advice is to step off" {
   before = player.app.now
   expect player.is_at(8, 3)
 
-  refusal = player.advice_after(" ")
+  refusal = player.advice_after("_")
   expect player.app.now == before
   expect refusal == ["She's on thin ice. Step off it yourself first."]
   expect said == ["4 cells of the rim left to saw. Step off the thin ice first."]
@@ -101,11 +96,11 @@ test "on thin ice Space does nothing, and the advice is to step off" {
 }
 
 test "Space works again once she's off the thin ice" {
-  expect screen_after("nnnnnnkllllll1lh ").contains("The disc is free")
+  expect screen_after("nnnnnnkllllll1lh_").contains("The disc is free")
 }
 
 test "on thin ice with no stake, Space asks for the stake" {
-  expect screen_after("nnnnnnklllllll ").contains("Plant the stake first, with 1, 2 or 3.")
+  expect screen_after("nnnnnnklllllll_").contains("Plant the stake first, with 1, 2 or 3.")
 }
 
 test "huts and boats are counted apart" { expect screen_after("p").contains("Huts 0/2  Boats 0/1") }
@@ -117,8 +112,8 @@ test "the arrows walk as h, j, k and l do" {
 
 test "n and p go round the lakes, and a best score is kept" {
   expect screen_after("p").contains("11/11")
-  expect screen_after("{first_win}n").contains("2/11 Overlap")
-  expect screen_after("{first_win}np").contains("★ best 1")
+  expect screen_after("{first_win_on_foot}n").contains("2/11 Overlap")
+  expect screen_after("{first_win_on_foot}np").contains("★ best 1")
 }
 
 test "each lake waits as she left it, and has its own undo history" {
@@ -130,23 +125,20 @@ test "each lake waits as she left it, and has its own undo history" {
   expect player.press("n").contains("Overlap") and player.is_at(3, 5)
 }
 
-// On the first lake, this turns a disc to no purpose, and goes back to where she started.
-const wasted_day = "lll1 xzhjhhh"
-
 test "a win over par has no star, until a later win matches par" {
   days = each(2, 3, 4)
   var player = Player.new()
-  slow = player.press(wasted_day.repeat(days - 1) + first_win)
+  slow = player.press(wasted_day_keys.repeat(days - 1) + first_win_on_foot)
   expect slow.contains("All ashore in {days} days. The old keeper took 1.")
   expect slow.contains("best {days}") and not slow.contains("★")
-  expect player.press("r{first_win}").contains("★ best 1")
+  expect player.press("r{first_win_on_foot}").contains("★ best 1")
 }
 
 test "spring is only welcomed once every lake is won" {
   var player = Player.new()
   for index, level in levels.all {
-    for move in levels.parse_moves(level.solution) { player.app.obey(:play(move)) }
-    screen = player.press("")
+    obey_all(edit player.app, level.solution)
+    screen = player.screen()
     expect screen.contains("★ best {level.par()}")
     expect screen.contains("Every lake is cleared") == (index == levels.all.size - 1)
     player.app.obey(:next_lake)
@@ -156,15 +148,15 @@ test "spring is only welcomed once every lake is won" {
 test "the thaw comes when the days run out" {
   var player = Player.new()
   _ = player.press("lllll")
-  for _ in 0..3 { _ = player.press("1 xzhj") }
-  expect player.press("1 xz").contains("This is the last day")
+  for _ in 0..3 { _ = player.press("1_xzhj") }
+  expect player.press("1_xz").contains("This is the last day")
   expect player.press("1").contains("The thaw has come")
   expect player.press("u").contains("Day 4 of 4")
   expect player.press("r") == screen_after("")
 }
 
 // On the first lake, this frees a disc around the hut on the last day.
-const last_disc = "klllj1 xhk1 xhk1 xhkklllllj2 "
+const last_disc = "klllj1_xhk1_xhk1_xhkklllllj2_"
 const last_day_warning = "This is the last day. Plant the stake again, and the thaw comes."
 const space_hauls = "It's on the hook. Walk onto the winch, or press Space, to haul it in."
 const only_walking_hauls = "It's on the hook. Walk onto the winch to haul it in."
@@ -172,7 +164,7 @@ const only_walking_hauls = "It's on the hook. Walk onto the winch to haul it in.
 test "the last day's warning stays, under a load on the hook or a refusal, until she wins" {
   var player = Player.new()
   expect player.advice_after(last_disc) == ["The disc is free. Turn it with z or x."]
-  expect player.press("").contains("Day 4 of 4")
+  expect player.screen().contains("Day 4 of 4")
   expect player.advice_after("xx") == [space_hauls, last_day_warning]
   expect player.advice_after("klll")
     == ["The hut won't budge. Nothing here can be pushed.", last_day_warning]
@@ -200,17 +192,14 @@ test "every refusal leaves a line for the last day's warning" {
   expect each(game.Refusal.all).message.char_count() <= canvas.columns - 2
 }
 
-// As `press`, where _ stands for Space. It returns the screen once that has come to rest.
+// Types the keys, and returns the screen once it has come to rest.
 fn Player.play(edit self, keys: Str) -> Text {
-  _ = @press(keys.replace("_", " "))
+  _ = @press(keys)
   _ = @watch()
-  @press("")
+  @screen()
 }
 
 fn Player.cell_at(self, x: Int, y: Int) -> lake.Cell { @app.now.game.lake.at(Spot { x, y }) }
-
-// On the first lake, this leaves the hut on the hook, with nothing to saw.
-const first_hook = "kllllllllj2_xx"
 
 test "Space walks her to the winch and wins the lake, and one undo takes that back" {
   var player = Player.new()
@@ -226,7 +215,7 @@ test "Space walks her to the winch and wins the lake, and one undo takes that ba
 test "the player sees each of her steps to the winch, and then the haul" {
   var player = Player.new()
   _ = player.play(first_hook)
-  _ = player.press(" ")
+  _ = player.press("_")
 
   var shots = List<film.Shot>()
   while player.app.is_animating() {
@@ -291,7 +280,7 @@ test "with no way to the winch, Space is refused, and changes nothing" {
   expect player.advice_after("") == [only_walking_hauls]
   before = player.app.now
 
-  expect player.advice_after(" ") == ["She can't get to the winch."] and player.app.now == before
+  expect player.advice_after("_") == ["She can't get to the winch."] and player.app.now == before
   _ = player.play("u")
   expect player.app.now == before_turn
 }
@@ -322,13 +311,13 @@ test "the advice says when she's stranded, whatever key is refused, until she un
   var player = Player.new()
   expect player.advice_after(dead_end) == [stranded] and player.is_at(10, 2)
   expect player.advice_color(0) == style_of(:bad).color
-  for key in "l1x ".chars { expect player.advice_after("{key}") == [stranded] }
+  for key in "l1x_".chars { expect player.advice_after("{key}") == [stranded] }
   expect player.advice_after("u") == [player.app.level().tip] and player.is_at(9, 2)
 }
 
 test "being stranded outranks the last day's warning" {
   var player = Player.new()
-  expect player.advice_after("p{wasted_day.repeat(8)}kkkklllllllll") == [last_day_warning]
+  expect player.advice_after("p{wasted_day_keys.repeat(8)}kkkklllllllll") == [last_day_warning]
   expect player.advice_after("l") == [stranded]
 }
 
@@ -355,11 +344,9 @@ test "she isn't stranded while she can plant the stake" {
   expect player.is_at(8, 5)
 }
 
-const her_coat = "/▛▜\\"
-
 test "at the thaw she's drawn on the nearest shore with no stake, and undo puts her back" {
   var player = Player.new()
-  screen = player.press("klllj1 xhk1 xhk1 xhk1 xhk1")
+  screen = player.press("klllj1_xhk1_xhk1_xhk1_xhk1")
   expect screen.contains("The thaw has come") and player.is_at(7, 5)
   expect cell_on(screen, 5, 3)[1] == her_coat and screen.count(her_coat) == 1
 
@@ -369,7 +356,7 @@ test "at the thaw she's drawn on the nearest shore with no stake, and undo puts 
   }
 
   expect player.advice_after("u") == [last_day_warning]
-  undone = player.press("")
+  undone = player.screen()
   expect undone.contains("Day 4 of 4") and cell_on(undone, 7, 5)[1] == her_coat
 }
 
@@ -393,10 +380,10 @@ test "every page, score and kind of advice shows in every palette" {
       "?",
       "w",
       "x",
-      first_win,
-      "{first_win}m",
-      "{first_win}mj",
-      wasted_day.repeat(3) + "lll1",
+      first_win_on_foot,
+      "{first_win_on_foot}m",
+      "{first_win_on_foot}mj",
+      wasted_day_keys.repeat(3) + "lll1",
     )
   )
   expect invisible_text(frame, each(:ansi16, :ansi256, :true_color)) == ""
@@ -405,27 +392,27 @@ test "every page, score and kind of advice shows in every palette" {
 test "a small terminal is told what's needed" {
   var player = Player.new()
   player.session.resize(each((79, 24), (80, 23)))
-  expect player.press("").contains("80 by 24")
+  expect player.screen().contains("80 by 24")
 }
 
 test "q quits from a terminal that shrank during the help or a solution, as it says" {
   var player = Player.new()
   _ = player.press(each("?", "w"))
   player.session.resize((70, 20))
-  expect player.press("").contains("or press q")
+  expect player.screen().contains("or press q")
   _ = player.press("q")
   expect player.session.has_quit()
 }
 
 test "no key reaches a page that the terminal is too small to show, and q always quits" {
   var player = Player.new()
-  before = player.press(first_stake + each("", " ", "?", "w", "m"))
+  before = player.press(first_stake + each("", "_", "?", "w", "m"))
   small = each((79, 24), (80, 23))
-  for key in "hjkl123 zxurnpwm?a\r".chars {
+  for key in "hjkl123_zxurnpwm?a\r".chars {
     player.session.resize(small)
     _ = player.press("{key}")
     player.session.resize((80, 24))
-    expect player.press("") == before
+    expect player.screen() == before
   }
 
   player.session.resize(small)
@@ -436,13 +423,13 @@ test "no key reaches a page that the terminal is too small to show, and q always
 test "a screen of any size can be drawn" {
   var player = Player.new()
   player.session.resize((each(0, 1, 80, 81, 250), each(0, 1, 24, 25, 70)))
-  expect player.press("") succeeds
+  expect player.screen() succeeds
 }
 
 test "sawing, turning and hauling are shown in motion, and then the screen rests" {
   var player = Player.new()
   _ = player.press(first_stake)
-  for keys in [" ", "x", "xllllkl"] {
+  for keys in ["_", "x", "xllllkl"] {
     _ = player.press(keys)
     expect Set.of(player.watch()).size > 4
     expect player.session.next_timeout() is none
@@ -451,19 +438,19 @@ test "sawing, turning and hauling are shown in motion, and then the screen rests
 
 test "keys that are typed ahead do the same as keys that wait for the film" {
   var patient = Player.new(), hasty = Player.new()
-  for key in first_win.chars {
+  for key in first_win_on_foot.chars {
     _ = patient.press("{key}")
     _ = patient.watch()
   }
 
-  _ = hasty.press(first_win)
+  _ = hasty.press(first_win_on_foot)
   _ = hasty.watch()
-  expect hasty.press("") == patient.press("")
+  expect hasty.screen() == patient.screen()
 }
 
 test "even a key that does nothing cuts an animation short, or closes the help or a solution" {
   var player = Player.new()
-  _ = player.press("{first_stake} " + each("", "x", "?", "w"))
+  _ = player.press("{first_stake}_" + each("", "x", "?", "w"))
   before = player.app.now
   _ = player.press(each("a", "\r", "\x1b[1;2C"))  // The last is Shift and the right arrow.
   expect not player.app.is_animating() and not player.app.is_reading_help
@@ -487,7 +474,7 @@ test "of the turns of a plain disc that she rides at its stake, only the first i
 
 test "after a win, no move changes the screen or leaves anything to undo" {
   var player = Player.new()
-  won = player.play("{first_hook}_")
+  won = player.play(first_win)
   for key in "h1x_".chars { expect player.play("{key}") == won }
   _ = player.play("u")
   expect player.is_at(10, 6)
@@ -508,7 +495,7 @@ test "watching a solution to its end wins nothing" {
   var player = Player.new()
   _ = player.press("w")
   expect player.watch().any(screen => screen.contains("Huts 1/1"))
-  expect player.press("") == screen_after("")
+  expect player.screen() == screen_after("")
 }
 
 test "the help fits on the screen, and any key closes it" {
@@ -517,11 +504,6 @@ test "the help fits on the screen, and any key closes it" {
     and text.contains("go back")
     and not text.contains("…")
   expect screen_after("?l") == screen_after("")
-}
-
-// The lines of a screen that aren't blank, with one space between words.
-fn lines_on(screen: Str) -> List<Text> {
-  screen.lines().filter(line => not line.is_blank()).map(line => line.words().list().join(" "))
 }
 
 fn marked_on(screen: Str) -> List<Text> { lines_on(screen).filter(line => line.starts_with(">")) }
@@ -534,7 +516,7 @@ test "the help and the line of keys both show m, and the line of keys is whole" 
 
 test "the list gives each lake's state, and goes to the one that's marked" {
   var player = Player.new()
-  expect lines_on(player.press("klllj1 xhk1 xhk1 xhk1 xhk1nllnm")) == [
+  expect lines_on(player.press("klllj1_xhk1_xhk1_xhk1_xhk1nllnm")) == [
     "The lakes",
     "1 First Cut par 1 thawed",
     "2 Overlap par 3 day 1",
@@ -552,8 +534,8 @@ test "the list gives each lake's state, and goes to the one that's marked" {
   ]
 
   expect marked_on(player.press("kkk")) == ["> 11 Break-Up par 5"]
-  expect player.advice_after("j" + each("\r", " ") + "u") == [last_day_warning]
-  screen = player.press("")
+  expect player.advice_after("j" + each("\r", "_") + "u") == [last_day_warning]
+  screen = player.screen()
   expect screen.contains("First Cut") and screen.contains("Day 4 of 4") and player.is_at(7, 5)
 }
 
@@ -565,9 +547,9 @@ test "the arrows move the mark as k and j do" {
 test "a lake is cleared once it has a best score, whatever its state now" {
   var player = Player.new()
   _ = player.press("p")
-  for move in levels.parse_moves(player.app.level().solution) { player.app.obey(:play(move)) }
+  obey_all(edit player.app, player.app.level().solution)
   (keys, state) = each(("", " won"), ("u", " day 2"), ("r", ""), ("rlh", ""))
-  lines = lines_on(player.press("n{wasted_day}{first_win}{keys}m"))
+  lines = lines_on(player.press("n{wasted_day_keys}{first_win_on_foot}{keys}m"))
   expect lines[1] == "> 1 First Cut par 1 best 2{state}"
   expect lines[11] == "11 Break-Up par 5 ★ best 5 won"
   expect lines[12] == "Cleared 2 of 11. Stars 1."
@@ -595,7 +577,7 @@ test "news of a damaged logbook stays until the first key, even one that does no
 }
 
 test "Not saved shows on every page, in every palette, and hides nothing but one hint" {
-  keys = each("", "p", "?", "m", "w", first_win, "{last_disc}xx")
+  keys = each("", "p", "?", "m", "w", first_win_on_foot, "{last_disc}xx")
   var player = Player { ..Player.new(), is_unsaved: true }
   frame = player.frame_after(keys)
   expect invisible_text(frame, each(:ansi16, :ansi256, :true_color)) == ""
@@ -607,7 +589,7 @@ test "Not saved shows on every page, in every palette, and hides nothing but one
 test "Not saved shows on a terminal of any size that has room for it" {
   var player = Player { ..Player.new(), is_unsaved: true }
   player.session.resize((each(40, 80, 81, 250), each(10, 24, 25, 70)))
-  screen = player.press("")
+  screen = player.screen()
   expect screen.contains("Not saved") and screen.contains("q")
 }
 
@@ -619,7 +601,7 @@ test "every lake's tip fits under it" {
 // The view recovers from a panic, so only a Session shows one.
 test "any keys on any lake can be drawn" (lake: u8, choices: [u8; 12]) {
   set_time_limit(120s)
-  keys = ["llll", "hh", "jj", "kk", "l", "1 ", "2 ", "3 ", "x", "z", "u", "r"]
+  keys = ["llll", "hh", "jj", "kk", "l", "1_", "2_", "3_", "x", "z", "u", "r"]
   var player = Player.new()
   _ = player.press("n".repeat(Int(lake) % levels.all.size) + "lll")
   for choice in choices {

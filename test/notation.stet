@@ -1,11 +1,23 @@
 // How the tests and the scripts write down play. Moves are written as in a lake's solution, with
-// ^ > v < for steps, and _ stands for Space.
+// ^ > v < for steps, and keys as she'd type them. In both, _ stands for Space.
 import /src/app { App, Command }
 import /src/history { Deed }
 import /src/levels
 
 // From any lake's start, these moves turn a small disc to no purpose. She ends on its rim.
 pub const wasted_day = ">>>1^>vv<<^^xz"
+
+// The same as keys, except that Space does the sawing, and she goes back to where she started.
+pub const wasted_day_keys = "lll1_xzhjhhh"
+
+// These keys play First Cut, as far as the stake, the hut on its hook, and the win.
+pub const first_stake = "kllllllllj2"
+pub const first_hook = "{first_stake}_xx"
+pub const first_win = "{first_hook}_"
+pub const first_win_on_foot = "{first_hook}llllkl"
+
+// What the terminal sends for these keys.
+pub fn as_typed(keys: Str) -> Text { keys.replace("_", " ") }
 
 pub fn commands_of(moves: Str) -> List<Command> {
   var commands = List<Command>()

@@ -4,6 +4,7 @@ import net
 import settings
 import tasks
 import extra/tui
+import ./notation { as_typed }
 
 // `screen` is a terminal emulator, which plays the program's output.
 pub type Player { child: exec.Child, terminal: net.ConnId, screen: tui.Pane }
@@ -26,7 +27,7 @@ pub fn Player.new() -> Player {
   Player { child, terminal, screen: tui.Pane.new(80, 24, 0) }
 }
 
-pub fn Player.press(edit self, keys: Str) { @terminal.add(keys.bytes) }
+pub fn Player.press(edit self, keys: Str) { @terminal.add(as_typed(keys).bytes) }
 
 pub fn Player.wait_for(edit self, text: Str) {
   while not @screen.frame(0).text().contains(text) {

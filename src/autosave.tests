@@ -6,7 +6,7 @@ import system { OpenFile }
 import unix { FileControl }
 import extra/tui
 import server/scenarios { HostProcess, becomes_true, start_command }
-import /test/notation { as_typed, first_hook, first_win, first_win_on_foot }
+import /test/notation { as_typed, first_hook, first_win, first_win_on_foot, last_disc }
 import ./main
 import ./screens { hut_on, keeper_on, lines_on }
 
@@ -327,7 +327,7 @@ test "an undo or a change of lake is saved too" {
 test "a solution that she watched isn't recorded as hers" {
   with_state_folder(() => {
     first = open_game()
-    expect play(first, "klllj1_xhk1_xhk1_xhkklllllj2_xxkllljlllk").contains("All ashore in 4 days")
+    expect play(first, "{last_disc}xxkllljlllk").contains("All ashore in 4 days")
     expect play(first, "nw").contains("how the old keeper did it")
     scenarios.wait(30s)
     quit(first)

@@ -16,6 +16,9 @@ pub const first_hook = "{first_stake}_xx"
 pub const first_win = "{first_hook}_"
 pub const first_win_on_foot = "{first_hook}llllkl"
 
+// These play it slowly, so that the disc around the hut comes free on the last day.
+pub const last_disc = "klllj1_xhk1_xhk1_xhkklllllj2_"
+
 // What the terminal sends for these keys.
 pub fn as_typed(keys: Str) -> Text { keys.replace("_", " ") }
 

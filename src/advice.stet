@@ -1,5 +1,6 @@
 // The lines under the lake, which say what can be done next.
 import ./app { App }
+import ./errand
 import ./game { Game }
 import ./grid { Disc }
 import ./levels
@@ -64,9 +65,9 @@ pub fn for_app(app: App) -> List<Advice> {
 // What she needs to hear before anything else. It fits on one line.
 fn news(app: App) -> Advice? {
   // Unless there's other news, it offers Space exactly while a press would haul.
-  claim if route.next_errand(app.now.game) returns errand {
+  claim if errand.next(app.now.game) returns next {
     (result == haul_by_space)
-      == (not app.is_telling_of_damage and app.refusal is none and errand is :haul(_))
+      == (not app.is_telling_of_damage and app.refusal is none and next is :haul(_))
   }
 
   if app.is_telling_of_damage {
@@ -75,7 +76,7 @@ fn news(app: App) -> Advice? {
 
   if app.refusal is some(refusal) { return Advice { text: refusal.message, mood: :bad } }
   if app.now.game.lake.has_load_on_hook() {
-    return if route.next_errand(app.now.game) is :haul(_) { haul_by_space } else { haul_on_foot }
+    return if errand.next(app.now.game) is :haul(_) { haul_by_space } else { haul_on_foot }
   }
 
   none

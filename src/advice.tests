@@ -68,6 +68,7 @@ test "the advice offers Space exactly when a press would haul, unless it gives a
   for app in late_play(seed).filter(app => app.refusal is none) {
     is_offered =
       lines_for(app).has("It's on the hook. Walk onto the winch, or press Space, to haul it in.")
-    expect loads_ashore(after(app, [:saw])) == loads_ashore(app) + (if is_offered { 1 } else { 0 })
+    expect loads_ashore(after(app, [:run_errand]))
+      == loads_ashore(app) + (if is_offered { 1 } else { 0 })
   }
 }

@@ -1,18 +1,17 @@
 // A session of play: which lake is up, and what the player's commands do. It knows nothing about
 // the screen.
+import ./errand
 import ./film { Film, Shot }
 import ./game { Game, Move, Refusal }
 import ./grid { Spot }
 import ./history { Change, Deed, History }
-import ./lake { Cell }
 import ./levels { Level }
 import ./logbook { Damaged, Logbook, Page }
 import ./position { Position }
-import ./route
 
 pub type Command =
   | play(Move)
-  | saw  // or haul in a load, if there's nothing to saw
+  | run_errand
   | undo
   | watch
   | help
@@ -220,25 +219,8 @@ pub fn App.obey(edit self, command: Command) {
 
   claim if (old self).has_ordinary_run() { @has_ordinary_run() }
 
-  // Space only walks and saws, unless its errand is to haul, and then it does haul.
-  claim if command is :saw { is_errand(old @now.game, @now.game) }
-
-  // Sawing comes first, and there's no hauling without a load on a hook.
-  claim if command is :saw
-      and (not route.around_rim(old @now.game).is_empty()
-        or not (old @now.game.lake).has_load_on_hook()) {
-    is_sawing(old @now.game, @now.game)
-  }
-
-  // Whatever it does, it costs no day, hauls one load at most, and never cracks or sinks thin ice.
-  claim if command is :saw { does_no_harm(old @now.game, @now.game) }
-
-  // On thin ice it does nothing at all.
-  claim if command is :saw and (old @now.game.lake).at(old @now.game.keeper) is :thin | :cracked {
-    identical(@now, old @now)
-  }
-
-  claim @keeps_best_scores(old self, has_moved: command is :play(_) | :saw)
+  claim if command is :run_errand { errand.is_press_of_space(old @now, @now) }
+  claim @keeps_best_scores(old self, has_moved: command is :play(_) | :run_errand)
 
   @refusal = none
   @back_to_game()
@@ -248,7 +230,7 @@ pub fn App.obey(edit self, command: Command) {
       @film = Film.of(@play(move))
       :moves([move])
     }
-    :saw => :moves(@run_errand())
+    :run_errand => :moves(@run_errand())
     :restart => {
       @now = Position.start_of(@now.level_index)
       :restart
@@ -291,7 +273,7 @@ fn App.open_help(edit self) { @is_reading_help = true }
 // The positions that undo would bring back on this lake, from the earliest.
 spec fn App.stops(self) -> [Position] { @past.map(change => change.before) }
 
-spec fn is_work(command: Command) -> Bool { command is :play(_) | :saw | :restart }
+spec fn is_work(command: Command) -> Bool { command is :play(_) | :run_errand | :restart }
 
 spec fn leaves_lake(command: Command) -> Bool { command is :next_lake | :previous_lake | :go_to(_) }
 
@@ -371,137 +353,33 @@ spec fn App.keeps_best_scores(self, before: App, has_moved: Bool) -> Bool {
 fn App.play(edit self, move: Move) -> List<Shot> {
   claim @keeps_best_scores(old self, has_moved: true)
 
-  // A step onto firm ground is always made while the game is on. Unless it's from thin ice, it does
-  // no more than saw.
-  claim @now.game.last_day == old @now.game.last_day
-  claim if (old @now.game).status() is not :working {
-    @now.game == old @now.game
-  } else if move is :walk(direction)
-      and (old @now.game.keeper).step(direction) is some(next)
-      and route.is_firm(old @now.game.lake, next) {
-    @now.game.keeper == next
-      and ((old @now.game.lake).at(old @now.game.keeper) is :cracked
-        or is_sawing(old @now.game, @now.game))
-  }
-
-  // So is a step onto a winch, which also hauls in any load that's on its hook.
-  claim if (old @now.game).status() is :working
-      and not (old @now.game).is_on_thin_ice()
-      and move is :walk(direction)
-      and (old @now.game.keeper).step(direction) is some(next)
-      and (old @now.game.lake).at(next) is :winch {
-    @now.game.keeper == next
-      and if (old @now.game.lake).has_loaded_winch_at(next) {
-        is_hauling(old @now.game, @now.game)
-      } else {
-        is_sawing(old @now.game, @now.game)
-      }
-  }
-
   shots = @now.play(move) catch refusal {
     @refusal = refusal
     return []
   }
 
+  @note_any_win()
+  shots
+}
+
+// Does what Space asks for, and returns the steps that she took.
+fn App.run_errand(edit self) -> List<Move> {
+  was_working = @now.game.status() is :working
+  trip = errand.run(edit @now) catch refusal {
+    @refusal = refusal
+    return []
+  }
+
+  if was_working { @note_any_win() }
+  @film = Film.of(trip.shots)
+  trip.moves
+}
+
+fn App.note_any_win(edit self) {
   if @now.game.status() is :won {
     edit best = @best_days.get_or_insert(@now.level_index, @now.game.day)
     best = min(best, @now.game.day)
   }
-
-  shots
-}
-
-spec fn is_sawing(before: Game, after: Game) -> Bool {
-  after.day == before.day
-    and after.circle == before.circle
-    and after.has_turned_today == before.has_turned_today
-    and after.huts == before.huts
-    and after.boats == before.boats
-    and every spot: Spot { is_at_most_sawn(before, after, spot) }
-}
-
-spec fn is_at_most_sawn(before: Game, after: Game, spot: Spot) -> Bool {
-  (was, now) = (before.lake.at(spot), after.lake.at(spot))
-  now == was
-    or (was is :ice and now is :sawn and before.circle is some(circle) and circle.has_on_rim(spot))
-}
-
-// Whether she has walked to a winch, and the load that was on its hook is now ashore.
-spec fn is_hauling(before: Game, after: Game) -> Bool {
-  hook = before.lake.hook_of(after.keeper) else return false
-  load = before.lake.at(hook)
-  load is :hut | :boat
-    and after.day == before.day
-    and after.circle == before.circle
-    and after.has_turned_today == before.has_turned_today
-    and after.huts.ashore == before.huts.ashore + (if load is :hut { 1 } else { 0 })
-    and after.boats.ashore == before.boats.ashore + (if load is :boat { 1 } else { 0 })
-    and after.lake.at(hook) == (if load is :hut { Cell.ice } else { Cell.hole })
-    and every spot: Spot { spot == hook or is_at_most_sawn(before, after, spot) }
-}
-
-spec fn is_errand(before: Game, after: Game) -> Bool {
-  match route.next_errand(before) {
-    :saw(_) => is_sawing(before, after)
-    :haul(_) => is_hauling(before, after)
-    :refused(_) => after == before
-  }
-}
-
-spec fn does_no_harm(before: Game, after: Game) -> Bool {
-  after.day == before.day
-    and after.huts.ashore + after.boats.ashore <= before.huts.ashore + before.boats.ashore + 1
-    and every spot: Spot {
-      if before.lake.at(spot) is :thin | :cracked { after.lake.at(spot) == before.lake.at(spot) }
-    }
-}
-
-// Walks her round the rim or to a winch, and returns the steps that she took.
-fn App.run_errand(edit self) -> List<Move> {
-  claim is_errand(old @now.game, @now.game)
-  claim if (old @now.game).is_on_thin_ice() { identical(@now, old @now) }
-  claim @keeps_best_scores(old self, has_moved: true)
-
-  errand = route.next_errand(@now.game)
-  steps = match errand {
-    :saw(steps) | :haul(steps) => steps
-    :refused(refusal) => {
-      @refusal = refusal
-      return []
-    }
-  }
-
-  var shots = List<Shot>()
-  spec start = @now.game
-  prove if errand is :saw(_) {
-    route.end_of_way(start.lake, start.keeper, steps)
-      == route.end_of_firm_walk(start.lake, start.keeper, steps)
-  } by {
-    route.firm_walk_is_a_way(start.lake, start.keeper, steps)
-  }
-
-  for taken, direction in steps {
-    invariant if errand is :haul(_) and taken == steps.size {
-      is_hauling(start, @now.game)
-    } else {
-      is_sawing(start, @now.game)
-    }
-
-    invariant if start.status() is :working {
-      route.end_of_way(start.lake, start.keeper, steps[..taken]) == @now.game.keeper
-    }
-
-    // This step lands safely, and if another follows, it isn't onto a winch that has a load.
-    proof route.way_begins_safely(start.lake, start.keeper, steps, taken + 1)
-    proof route.way_begins_safely(start.lake, start.keeper, steps, min(taken + 2, steps.size))
-    spec next = @now.game.keeper.step(direction) else @now.game.keeper
-    proof lake.hooks_depend_only_on_land(start.lake, @now.game.lake, next)
-    shots.push(@now.shot())
-    shots.append(@play(:walk(direction)))
-  }
-
-  @film = Film.of(shots)
-  steps.map(direction => Move.walk(direction))
 }
 
 // A lake as it stands, or none if she hasn't been to it.

@@ -70,7 +70,7 @@ fn app_with(drawing: Str, x: Int, y: Int) -> App {
 
 test "a haul by Space needs no stake, and is undone apart from the steps around it" {
   var app = app_with(",,,,\nW.H.\n,,,,", 3, 0), seen = List<Position>()
-  for command in [Command.play(:walk(:south)), :saw, :play(:walk(:south))] {
+  for command in [Command.play(:walk(:south)), :run_errand, :play(:walk(:south))] {
     seen.push(app.now)
     app.obey(command)
   }
@@ -85,7 +85,7 @@ test "a haul by Space needs no stake, and is undone apart from the steps around 
 test "Space hauls when the only rim that's left is out of her reach" {
   var app = app_with(".~.\n~.~\n~B~\n~.~\n~W~", 1, 1)
   obey_all(edit app, "1")
-  app.obey(:saw)
+  app.obey(:run_errand)
   expect app.now.game.boats.ashore == 1 and app.now.game.keeper == grid.Spot { x: 1, y: 4 }
 }
 
@@ -94,7 +94,7 @@ test "Space won't cross thin ice or leave it, even to haul" {
   (moves, refusal) = each(("", Refusal.cut_off), (">", :on_thin_ice), ("1>", :on_thin_ice))
   obey_all(edit app, moves)
   before = app.history_of(0)
-  app.obey(:saw)
+  app.obey(:run_errand)
   expect app.refusal == refusal and app.history_of(0) == before
 }
 

@@ -29,7 +29,7 @@ test "she comes back to every position, old cut, score and undo that she left" (
 test "a refusal, an animation or an open page doesn't come back" {
   var app = App.new()
   obey_all(edit app, ">>>1")
-  app.obey(each(:play(:turn(:clockwise)), :saw, :watch, :help, Command.list))
+  app.obey(each(:play(:turn(:clockwise)), :run_errand, :watch, :help, Command.list))
   back = reopened(app)
   expect back.now == app.now and back.refusal is none and not back.is_animating()
   expect not back.is_reading_help and back.marked is none

@@ -1,7 +1,7 @@
 // Finds the keeper's way round a circle or to a winch, so that the player doesn't have to steer
 // every step.
 import math { tau }
-import ./game { Game, Refusal }
+import ./game { Game }
 import ./grid { Direction, Disc, Spot }
 import ./lake { Lake }
 
@@ -10,30 +10,10 @@ type Trail { end: Spot, steps: List<Direction> }
 // Where a trail is to lead: to ice that's still to be sawn, or to a winch with a load on its hook.
 type Goal = cut(Disc) | winch
 
-// What a press of Space does.
-pub type Errand = saw(List<Direction>) | haul(List<Direction>) | refused(Refusal)
-
-// Sawing comes first, and then a load that's on a hook.
-pub fn next_errand(game: Game) -> Errand {
-  claim if game.is_on_thin_ice() { result is :refused(_) }
-  claim if result is :saw(steps) { end_of_firm_walk(game.lake, game.keeper, steps) is not none }
-  claim if result is :haul(steps) {
-    game.status() is :working and around_rim(game).is_empty() and leads_to_haul(game, steps)
-  }
-
-  has_load_waiting = game.status() is :working and game.lake.has_load_on_hook()
-  if game.circle is none and not has_load_waiting { return :refused(:no_stake) }
-  if game.is_on_thin_ice() { return :refused(:on_thin_ice) }
-
-  cut = around_rim(game)
-  if not cut.is_empty() or not has_load_waiting { return :saw(cut) }
-  if to_winch(game) is some(way) { :haul(way) } else { :refused(:cut_off) }
-}
-
 // The steps that saw all of the rim that she can reach safely, clockwise where there's a choice.
 pub fn around_rim(game: Game) -> List<Direction> {
   claim end_of_firm_walk(game.lake, game.keeper, result) is not none
-  claim if game.is_on_thin_ice() { result.is_empty() }
+  claim if game.is_on_thin_ice() or game.status() is not :working { result.is_empty() }
 
   circle = game.circle else return []
   if game.is_on_thin_ice() { return [] }  // Any step would sink it.
@@ -65,7 +45,7 @@ fn next_cut(game: Game, circle: Disc) -> Trail? {
 
 // The shortest safe way to a winch that has a load on its hook, or none if she can't get to one.
 // Of winches that are as near, it goes to the topmost, and then the leftmost.
-fn to_winch(game: Game) -> List<Direction>? {
+pub fn to_winch(game: Game) -> List<Direction>? {
   claim if result is some(steps) { leads_to_haul(game, steps) }
 
   if game.is_on_thin_ice() { return none }  // Any step would sink it.

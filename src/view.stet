@@ -35,7 +35,7 @@ table command_for(key: Key) -> Command? {
   :char('3')               => :play(:plant(3))
   :char('z')               => :play(:turn(:counterclockwise))
   :char('x')               => :play(:turn(:clockwise))
-  :char(' ')               => :saw
+  :char(' ')               => :run_errand
   :char('u') or :backspace => :undo
   :char('r')               => :restart
   :char('w')               => :watch

@@ -25,7 +25,7 @@ pub fn as_typed(keys: Str) -> Text { keys.replace("_", " ") }
 pub fn commands_of(moves: Str) -> List<Command> {
   var commands = List<Command>()
   for index, between_spaces in moves.split('_').list() {
-    if index > 0 { commands.push(:saw) }
+    if index > 0 { commands.push(:run_errand) }
     for move in levels.parse_moves(between_spaces) { commands.push(:play(move)) }
   }
 

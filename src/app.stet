@@ -21,6 +21,13 @@ pub type Command =
   | previous_lake
   | go_to(levels.Index)
 
+// The page that's on the screen.
+pub type Showing =
+  | game(Film)  // The film shows her last command, until it runs out.
+  | solution(Film)
+  | help
+  | list(marked: levels.Index)
+
 pub type App {
   pub readonly now: Position,
   past: List<Frozen<Change>> = [],
@@ -28,11 +35,7 @@ pub type App {
   waiting: Map<Int, History> = Map(),
   // Whether the last change was a harmless step. A run of those is undone as one.
   is_strolling: Bool = false,
-  film: Film = Film.of([]),
-  is_film_a_replay: Bool = false,
-  pub readonly is_reading_help: Bool = false,
-  // The lake that's marked in the list, while that's open.
-  pub readonly marked: levels.Index? = none,
+  pub readonly showing: Showing = :game(Film.of([])),
   // Why the last command did nothing.
   pub readonly refusal: Refusal? = none,
   // Whether she has yet to press a key since a damaged logbook was set aside.
@@ -125,29 +128,40 @@ pub fn App.score_of(self, level_index: Int) -> Text? {
   if levels.all[level_index].earns_star(best) { "★ best {best}" } else { "best {best}" }
 }
 
-pub fn App.is_animating(self) -> Bool { @film.shot() is not none }
+// What the lake looks like at this moment.
+pub fn App.shot(self) -> Shot { @film_shot() else @now.shot() }
 
-pub fn App.is_watching(self) -> Bool { @is_film_a_replay and @is_animating() }
+fn App.film_shot(self) -> read Shot? {
+  match @showing {
+    :game(film) | :solution(film) => film.shot()
+    :help | :list(_) => none
+  }
+}
+
+pub fn App.is_animating(self) -> Bool { @film_shot() is not none }
+
+pub fn App.is_watching(self) -> Bool { @showing is :solution(_) }
 
 // Puts away the help, the list, the film or news of damage, so that the game is shown as it stands.
 pub fn App.back_to_game(edit self) {
   claim @has_progress_of(old self)
 
-  (@film, @is_film_a_replay, @is_reading_help) = (Film.of([]), false, false)
-  (@marked, @is_telling_of_damage) = (none, false)
+  (@showing, @is_telling_of_damage) = (:game(Film.of([])), false)
 }
 
 // Opens the list of lakes, with this one marked.
 pub fn App.mark(edit self, level_index: levels.Index) {
   claim @has_progress_of(old self)
 
-  @marked = level_index
+  @showing = :list(level_index)
 }
 
+// At the end of a solution, this goes back to the game.
 pub fn App.advance_film(edit self) {
   claim @has_progress_of(old self)
 
-  @film.advance()
+  if edit @showing is :game(film) | :solution(film) { film.advance() }
+  if @is_watching() and not @is_animating() { @back_to_game() }
 }
 
 // Whether the two differ only in what they're showing.
@@ -159,9 +173,6 @@ spec fn App.has_progress_of(self, other: App) -> Bool {
     and @is_strolling == other.is_strolling
     and identical(@best_days, other.best_days)
 }
-
-// What the lake looks like at this moment.
-pub fn App.shot(self) -> Shot { @film.shot() else @now.shot() }
 
 pub fn App.obey(edit self, command: Command) {
   // Undo brings back the last position that was kept, and leaves the ones before it.
@@ -227,7 +238,7 @@ pub fn App.obey(edit self, command: Command) {
   before = @now
   deed: Deed = match command {
     :play(move) => {
-      @film = Film.of(@play(move))
+      @showing = :game(Film.of(@play(move)))
       :moves([move])
     }
     :run_errand => :moves(@run_errand())
@@ -265,10 +276,10 @@ fn App.extend_run(edit self, step: Move) {
 }
 
 fn App.watch(edit self) {
-  (@film, @is_film_a_replay) = (Film.of(position.replay_of(@now.level_index)), true)
+  @showing = :solution(Film.of(position.solution_shots(@now.level_index)))
 }
 
-fn App.open_help(edit self) { @is_reading_help = true }
+fn App.open_help(edit self) { @showing = :help }
 
 // The positions that undo would bring back on this lake, from the earliest.
 spec fn App.stops(self) -> [Position] { @past.map(change => change.before) }
@@ -371,7 +382,7 @@ fn App.run_errand(edit self) -> List<Move> {
   }
 
   if was_working { @note_any_win() }
-  @film = Film.of(trip.shots)
+  @showing = :game(Film.of(trip.shots))
   trip.moves
 }
 

@@ -32,7 +32,7 @@ test "a refusal, an animation or an open page doesn't come back" {
   app.obey(each(:play(:turn(:clockwise)), :run_errand, :watch, :help, Command.list))
   back = reopened(app)
   expect back.now == app.now and back.refusal is none and not back.is_animating()
-  expect not back.is_reading_help and back.marked is none
+  expect back.showing is :game(_)
 }
 
 test "steps after she reopens the game begin a new run" {

@@ -5,7 +5,7 @@ import ./game { Game, Move }
 import ./grid { Disc }
 import ./levels
 
-// How many shots the replay rests for, after a step and after anything worth a closer look.
+// How many shots a solution rests for, after a step and after anything worth a closer look.
 const step_pause = 2
 const long_pause = 18
 
@@ -75,8 +75,8 @@ pub fn Position.make_all(edit self, moves: [Move]) {
   }
 }
 
-// A film of a lake's solution, from its start.
-pub fn replay_of(level_index: Int) -> List<Shot> {
+// The shots that show a lake's solution, from its start.
+pub fn solution_shots(level_index: Int) -> List<Shot> {
   var position = Position.start_of(level_index)
   var shots = List.filled(long_pause, position.shot())
   for move in levels.parse_moves(levels.all[level_index].solution) {

@@ -43,9 +43,9 @@ test "a turn that moves nothing leaves the position as it was" {
   expect position == before
 }
 
-test "every lake's replay runs from its start to a win" {
+test "the film of every lake's solution runs from its start to a win" {
   index = each(0..levels.all.size)
-  shots = replay_of(index)
+  shots = solution_shots(index)
   expect shots[0].game == levels.all[index].new_game()
   expect shots[shots.size - 1].game.status() is :won
 }

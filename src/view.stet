@@ -69,12 +69,10 @@ pub fn show(edit app: App, is_unsaved: Bool = false) {
       take_keys(edit app)
       margins = (Size((screen_columns - canvas.columns) / 2), Size((screen_rows - rows) / 2))
       ui.column(height: :fill, padding: margins, style: page, () => {
-        if app.is_reading_help {
-          help.show(strong)
-        } else if app.marked is some(marked) {
-          lake_list.show(app, marked, strong, good: style_of(:good))
-        } else {
-          show_page(app, is_unsaved)
+        match app.showing {
+          :game(_) | :solution(_) => show_lake(app, is_unsaved)
+          :help => help.show(strong)
+          :list(marked) => lake_list.show(app, marked, strong, good: style_of(:good))
         }
       })
     }
@@ -89,16 +87,16 @@ pub fn show(edit app: App, is_unsaved: Bool = false) {
 fn take_keys(edit app: App) {
   ui.intercept_keys(event => {
     :key(key, modifiers) = event else return false
-    was_in_game = not app.is_watching() and not app.is_reading_help
-    was_marked = app.marked
+    was_showing = app.showing
     app.back_to_game()
 
     // Keys such as Ctrl-C have to work on every page.
     if modifiers is not :plain { return false }
-    if was_marked is some(marked) {
-      take_key_in_list(edit app, key, marked)
-    } else if was_in_game {
-      app.obey(command_for(key) else return false)
+
+    match was_showing {
+      :game(_) => app.obey(command_for(key) else return false)
+      :list(marked) => take_key_in_list(edit app, key, marked)
+      :help | :solution(_) => {}
     }
 
     true
@@ -115,7 +113,7 @@ fn take_key_in_list(edit app: App, key: Key, marked: levels.Index) {
   }
 }
 
-fn show_page(app: App, is_unsaved: Bool) {
+fn show_lake(app: App, is_unsaved: Bool) {
   shot = app.shot()
   show_header(app, shot.game)
   ui.canvas(height: :fixed(canvas.rows), (edit frame) => picture.draw(shot).put_on(edit frame))

@@ -54,7 +54,7 @@ test "even a key that does nothing cuts an animation short, or closes the help o
   _ = player.press("{first_stake}_" + each("", "x", "?", "w"))
   before = player.app.now
   _ = player.press(each("a", "\r", "\x1b[1;2C"))  // The last is Shift and the right arrow.
-  expect not player.app.is_animating() and not player.app.is_reading_help
+  expect not player.app.is_animating() and player.app.showing is :game(_)
   expect player.app.now == before
 }
 

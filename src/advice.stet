@@ -34,15 +34,15 @@ pub fn for_app(app: App) -> List<Advice> {
   // In play, it says that she's stranded exactly when she has no move, and then says nothing else.
   claim result.has(stranded)
     == (not app.is_watching()
-      and app.now.game.status() is :working
-      and not app.now.game.has_way_on())
+      and app.now().game.status() is :working
+      and not app.now().game.has_way_on())
   claim if result.has(stranded) { result == [stranded] }
 
   if app.is_watching() {
     return [Advice { text: "This is how the old keeper did it. Press any key to go back." }]
   }
 
-  game = app.now.game
+  game = app.now().game
   match game.status() {
     :won => return [Advice { text: praise(app), mood: :good }]
     :thawed => return [
@@ -65,7 +65,7 @@ pub fn for_app(app: App) -> List<Advice> {
 // What she needs to hear before anything else. It fits on one line.
 fn news(app: App) -> Advice? {
   // Unless there's other news, it offers Space exactly while a press would haul.
-  claim if errand.next(app.now.game) returns next {
+  claim if errand.next(app.now().game) returns next {
     (result == haul_by_space)
       == (not app.is_telling_of_damage and app.refusal is none and next is :haul(_))
   }
@@ -75,23 +75,23 @@ fn news(app: App) -> Advice? {
   }
 
   if app.refusal is some(refusal) { return Advice { text: refusal.message, mood: :bad } }
-  if app.now.game.lake.has_load_on_hook() {
-    return if errand.next(app.now.game) is :haul(_) { haul_by_space } else { haul_on_foot }
+  if app.now().game.lake.has_load_on_hook() {
+    return if errand.next(app.now().game) is :haul(_) { haul_by_space } else { haul_on_foot }
   }
 
   none
 }
 
 fn next_job(app: App) -> Advice {
-  if app.now.game.circle is some(circle) {
-    on_circle(app.now.game, circle)
+  if app.now().game.circle is some(circle) {
+    on_circle(app.now().game, circle)
   } else {
     Advice { text: app.level().tip }
   }
 }
 
 fn praise(app: App) -> Text {
-  (days, par) = (app.now.game.day, app.level().par())
+  (days, par) = (app.now().game.day, app.level().par())
   verdict = if days < par {
     "That beats the old keeper's record!"
   } else if days == par {

@@ -18,7 +18,7 @@ fn late_play(seed: u64) -> List<App> {
   var rng = random.new(seed)
   var app = after(App.new(), List.filled(rng.below(levels.all.size), Command.next_lake))
   for _ in 0..3 { app = after(app, commands_of("{wasted_day}>v<<<")) }
-  expect app.now.game.day == 3 and app.now.game.has_turned_today
+  expect app.now().game.day == 3 and app.now().game.has_turned_today
 
   // The last day's work matters most, so she's usually near the end.
   solution = commands_of(app.level().solution)
@@ -36,15 +36,15 @@ fn late_play(seed: u64) -> List<App> {
 
 // Whether the game is on, and every key for a move is refused.
 fn is_stuck(app: App) -> Bool {
-  app.now.game.status() is :working
+  app.now().game.status() is :working
     and commands_of("^>v<123xz").all(command => after(app, [command]).refusal is not none)
 }
 
 test "the thaw never comes unannounced, and the warning is never a false alarm" (seed: u64) {
   for app in late_play(seed) {
-    (game, lines) = (app.now.game, lines_for(app))
+    (game, lines) = (app.now().game, lines_for(app))
     is_warned = lines.last() == "This is the last day. Plant the stake again, and the thaw comes."
-    if game.status() is :working and after(app, [:play(:plant(1))]).now.game.status() is :thawed {
+    if game.status() is :working and after(app, [:play(:plant(1))]).now().game.status() is :thawed {
       expect is_warned
     }
 
@@ -60,7 +60,7 @@ test "the thaw never comes unannounced, and the warning is never a false alarm" 
   }
 }
 
-fn loads_ashore(app: App) -> Int { app.now.game.huts.ashore + app.now.game.boats.ashore }
+fn loads_ashore(app: App) -> Int { app.now().game.huts.ashore + app.now().game.boats.ashore }
 
 test "the advice offers Space exactly when a press would haul, unless it gives a refusal" (
   seed: u64,

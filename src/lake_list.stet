@@ -16,7 +16,7 @@ pub fn show(app: App, marked: Int, strong: Style, good: Style) {
           ui.label(level.name, width: :fixed(16))
           ui.label("par {level.par()}", width: :fixed(7))
           ui.label(app.score_of(index) else "", style: good, align: :right, width: :fixed(8))
-          ui.label(state_of(app.history_of(index).now), align: :right, width: :fixed(8))
+          ui.label(state_of(app.histories[index].now), align: :right, width: :fixed(8))
         })
       }
     })

@@ -22,8 +22,10 @@ fn random_play(seed: u64) -> App {
 test "she comes back to every position, old cut, score and undo that she left" (seed: u64) {
   left = random_play(seed)
   back = reopened(left)
-  expect back.now == left.now and back.best_days == left.best_days
-  for index in 0..levels.all.size { expect back.history_of(index) == left.history_of(index) }
+  expect back.now() == left.now() and back.best_days == left.best_days
+  for index, history in left.histories {
+    expect back.histories[index].now == history.now and back.histories[index].past == history.past
+  }
 }
 
 test "a refusal, an animation or an open page doesn't come back" {
@@ -31,17 +33,17 @@ test "a refusal, an animation or an open page doesn't come back" {
   obey_all(edit app, ">>>1")
   app.obey(each(:play(:turn(:clockwise)), :run_errand, :watch, :help, Command.list))
   back = reopened(app)
-  expect back.now == app.now and back.refusal is none and not back.is_animating()
+  expect back.now() == app.now() and back.refusal is none and not back.is_animating()
   expect back.showing is :game(_)
 }
 
-test "steps after she reopens the game begin a new run" {
+test "steps after she reopens the game begin a new stroll" {
   var app = App.new()
   obey_all(edit app, ">>>")
   var back = reopened(app)
   obey_all(edit back, ">")
   back.obey(:undo)
-  expect back.now == app.now
+  expect back.now() == app.now()
 }
 
 test "any flipped bit, missing end or extra byte is damage" {
@@ -74,10 +76,10 @@ test "a logbook that's open at no lake is damaged" {
 
 test "a logbook from before a lake was added still opens" {
   app = App.from_logbook(Logbook { level_index: 0, pages: [Page { deeds: [], best_days: 4 }] })
-  expect app.best_days.get(0) == 4 and app.history_of(10) == App.new().history_of(10)
+  expect app.best_days.get(0) == 4 and app.histories[10] == App.new().histories[10]
 }
 
 test "any logbook either opens or is damaged" (logbook: Logbook) {
   app = App.from_logbook(logbook) catch _ { return }
-  expect reopened(app).now == app.now
+  expect reopened(app).now() == app.now()
 }

@@ -21,7 +21,7 @@ fn Sitting.play(edit self, moves: Str) -> Bool {
   true
 }
 
-fn Sitting.column(self) -> Int { @app.now.game.keeper.x }
+fn Sitting.column(self) -> Int { @app.now().game.keeper.x }
 
 fn play_and_quit(moves: Str) -> Bool {
   var sitting = Sitting.new()

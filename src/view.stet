@@ -136,8 +136,8 @@ fn show_lake(app: App, is_unsaved: Bool) {
 fn show_header(app: App, game: Game) {
   level = app.level()
   ui.row(gap: 2, padding: (1, 0), () => {
-    ui.label("{app.now.level_index + 1}/{levels.all.size} {level.name}", style: strong)
-    if app.score_of(app.now.level_index) is some(score) { ui.label(score, style: style_of(:good)) }
+    ui.label("{app.level_index + 1}/{levels.all.size} {level.name}", style: strong)
+    if app.score_of(app.level_index) is some(score) { ui.label(score, style: style_of(:good)) }
 
     ui.spacer()
     show_tally("Huts", game.huts)

@@ -11,13 +11,13 @@ const things_to_undo = 10_000
 // that's left. That leaves about as many old cuts on one disc as there can be.
 fn scar_skerries(edit app: App) {
   obey_all(edit app, levels.all[2].solution.lines()[0])
-  while app.now.game.day < app.now.game.last_day {
-    while app.now.game.keeper.x != 10 {
-      app.obey(:play(:walk(if app.now.game.keeper.x < 10 { :east } else { :west })))
+  while app.now().game.day < app.now().game.last_day {
+    while app.now().game.keeper.x != 10 {
+      app.obey(:play(:walk(if app.now().game.keeper.x < 10 { :east } else { :west })))
     }
 
-    while app.now.game.keeper.y != 4 {
-      app.obey(:play(:walk(if app.now.game.keeper.y < 4 { :south } else { :north })))
+    while app.now().game.keeper.y != 4 {
+      app.obey(:play(:walk(if app.now().game.keeper.y < 4 { :south } else { :north })))
     }
 
     obey_all(edit app, "3_x")
@@ -30,14 +30,14 @@ type Pastime = turning | sawing | passing_days
 fn long_game(pastime: Pastime) -> App {
   var app = App.new()
   app.obey(:go_to(2))
-  while app.history_of(2).past.size < things_to_undo {
-    if pastime is :passing_days or app.now.game.day == 1 {
+  while app.histories[2].past.size < things_to_undo {
+    if pastime is :passing_days or app.now().game.day == 1 {
       app.obey(:restart)
       scar_skerries(edit app)
     } else if pastime is :turning {
       app.obey(:play(:turn(:clockwise)))
     } else {
-      if app.now.game.has_turned_today { app.obey(:undo) }
+      if app.now().game.has_turned_today { app.obey(:undo) }
       obey_all(edit app, "3_")
     }
   }

@@ -78,7 +78,7 @@ test "in the list, any other key only goes back" {
   expect not player.session.has_quit()
 }
 
-test "picking another lake ends a run of steps, but picking her own doesn't" {
+test "picking another lake ends a stroll, but picking her own doesn't" {
   expect screen_after("llmj\rmk\rlu") == screen_after("ll")
   expect screen_after("llm\rlu") == screen_after("")
 }

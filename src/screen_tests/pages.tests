@@ -37,6 +37,14 @@ test "sawing, turning and hauling are shown in motion, and then the screen rests
   }
 }
 
+test "a turn is shown in motion even if it changes nothing" {
+  var player = Player.new()
+  _ = player.play("lll1_hjx")
+  before = copy player.app.history()
+  _ = player.press("x")
+  expect player.app.is_animating() and player.app.history() == before
+}
+
 test "keys that are typed ahead do the same as keys that wait for the film" {
   var patient = Player.new(), hasty = Player.new()
   for key in first_win_on_foot.chars {
@@ -52,10 +60,10 @@ test "keys that are typed ahead do the same as keys that wait for the film" {
 test "even a key that does nothing cuts an animation short, or closes the help or a solution" {
   var player = Player.new()
   _ = player.press("{first_stake}_" + each("", "x", "?", "w"))
-  before = player.app.now
+  before = copy player.app.now()
   _ = player.press(each("a", "\r", "\x1b[1;2C"))  // The last is Shift and the right arrow.
   expect not player.app.is_animating() and player.app.showing is :game(_)
-  expect player.app.now == before
+  expect player.app.now() == before
 }
 
 test "the help fits on the screen, and any key closes it" {

@@ -65,9 +65,9 @@ pub fn Player.advice_color(edit self, line: Int) -> tui.Color? {
   runs[advice_row + line].first_where(run => not run.text.is_blank())?.style.color
 }
 
-pub fn Player.is_at(self, x: Int, y: Int) -> Bool { @app.now.game.keeper == Spot { x, y } }
+pub fn Player.is_at(self, x: Int, y: Int) -> Bool { @app.now().game.keeper == Spot { x, y } }
 
-pub fn Player.cell_at(self, x: Int, y: Int) -> lake.Cell { @app.now.game.lake.at(Spot { x, y }) }
+pub fn Player.cell_at(self, x: Int, y: Int) -> lake.Cell { @app.now().game.lake.at(Spot { x, y }) }
 
 pub fn screen_after(keys: Str) -> Text {
   var player = Player.new()

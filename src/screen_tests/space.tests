@@ -17,17 +17,17 @@ const two_hooks = "pkkllllll3hhhkkllkllljjjhjjjhhkhkhxllljjljlljl2lljhjhhkhkklkl
 test "on thin ice Space does nothing, and the advice is to step off" {
   var player = Player.new()
   said = player.advice_after("nnnnnnkllllll1l")
-  before = player.app.now
+  before = copy player.app.now()
   expect player.is_at(8, 3)
 
   refusal = player.advice_after("_")
-  expect player.app.now == before
+  expect player.app.now() == before
   expect refusal == ["She's on thin ice. Step off it yourself first."]
   expect said == ["4 cells of the rim left to saw. Step off the thin ice first."]
 
   expect player.advice_after("u")
     == ["5 cells of the rim left to saw. Walk the rim, or press Space."]
-  expect player.is_at(7, 3) and player.app.now.game.lake.at(Spot { x: 8, y: 3 }) is :thin
+  expect player.is_at(7, 3) and player.app.now().game.lake.at(Spot { x: 8, y: 3 }) is :thin
 }
 
 test "Space works again once she's off the thin ice" {
@@ -84,8 +84,8 @@ test "Space can win on the last day" {
 test "after the thaw, Space leaves a load on its hook" {
   var player = Player.new()
   thawed = player.play("{last_disc}xx1")
-  before = player.app.history_of(0)
-  expect player.play("_") == thawed and player.app.history_of(0) == before
+  before = player.app.histories[0]
+  expect player.play("_") == thawed and player.app.histories[0] == before
 }
 
 test "once the hook is empty, Space does nothing, and leaves nothing more to undo" {
@@ -108,14 +108,14 @@ test "Space hauls in a boat, which leaves open water" {
 test "with no way to the winch, Space is refused, and changes nothing" {
   var player = Player.new()
   _ = player.play(adrift[..adrift.size - 1])
-  before_turn = player.app.now
+  before_turn = copy player.app.now()
   expect player.play("x").contains("The Floe") and player.is_at(7, 3)
   expect player.advice_after("") == [only_walking_hauls]
-  before = player.app.now
+  before = copy player.app.now()
 
-  expect player.advice_after("_") == ["She can't get to the winch."] and player.app.now == before
+  expect player.advice_after("_") == ["She can't get to the winch."] and player.app.now() == before
   _ = player.play("u")
-  expect player.app.now == before_turn
+  expect player.app.now() == before_turn
 }
 
 test "of two loads, Space hauls in the nearer, and the other waits for another press" {

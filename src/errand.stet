@@ -15,7 +15,7 @@ pub data Trip { moves: List<Move>, shots: List<Shot> }
 pub fn next(game: Game) -> Errand {
   claim if game.is_on_thin_ice() { result is :refused(_) }
   claim if result is :saw(steps) {
-    route.end_of_firm_walk(game.lake, game.keeper, steps) is not none
+    route.end_of_safe_walk(game.lake, game.keeper, steps, :sawing) is not none
   }
 
   claim if result is :haul(steps) {
@@ -26,6 +26,8 @@ pub fn next(game: Game) -> Errand {
 
   has_load_waiting = game.status() is :working and game.lake.has_load_on_hook()
   if game.circle is none and not has_load_waiting { return :refused(:no_stake) }
+
+  // `route` finds no way off thin ice in any case. This is here to tell her why.
   if game.is_on_thin_ice() { return :refused(:on_thin_ice) }
 
   cut = route.around_rim(game)
@@ -46,13 +48,7 @@ pub fn run(edit position: Position) -> Trip {
 
   var shots = List<Shot>()
   spec start = position.game
-  prove if errand is :saw(_) {
-    route.end_of_way(start.lake, start.keeper, steps)
-      == route.end_of_firm_walk(start.lake, start.keeper, steps)
-  } by {
-    route.firm_walk_is_a_way(start.lake, start.keeper, steps)
-  }
-
+  spec purpose: route.Purpose = if errand is :haul(_) { :hauling } else { :sawing }
   for taken, direction in steps {
     invariant if errand is :haul(_) and taken == steps.size {
       is_hauling(start, position.game)
@@ -60,11 +56,18 @@ pub fn run(edit position: Position) -> Trip {
       is_sawing(start, position.game)
     }
 
-    invariant route.end_of_way(start.lake, start.keeper, steps[..taken]) == position.game.keeper
+    invariant route.end_of_safe_walk(start.lake, start.keeper, steps[..taken], purpose)
+      == position.game.keeper
 
     // This step lands safely, and if another follows, it isn't onto a winch that has a load.
-    proof route.way_begins_safely(start.lake, start.keeper, steps, taken + 1)
-    proof route.way_begins_safely(start.lake, start.keeper, steps, min(taken + 2, steps.size))
+    proof route.walk_begins_safely(start.lake, start.keeper, steps, purpose, taken + 1)
+    proof route.walk_begins_safely(
+      start.lake,
+      start.keeper,
+      steps,
+      purpose,
+      min(taken + 2, steps.size),
+    )
     spec reached = position.game.keeper.step(direction) else position.game.keeper
     proof lake.hooks_depend_only_on_land(start.lake, position.game.lake, reached)
     shots.push(position.shot())

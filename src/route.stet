@@ -10,23 +10,27 @@ type Trail { end: Spot, steps: List<Direction> }
 // Where a trail is to lead: to ice that's still to be sawn, or to a winch with a load on its hook.
 type Goal = cut(Disc) | winch
 
+// What a walk is for, which decides where she may step.
+pub spec type Purpose = sawing | hauling
+
 // The steps that saw all of the rim that she can reach safely, clockwise where there's a choice.
 pub fn around_rim(game: Game) -> List<Direction> {
-  claim end_of_firm_walk(game.lake, game.keeper, result) is not none
+  claim end_of_safe_walk(game.lake, game.keeper, result, :sawing) is not none
   claim if game.is_on_thin_ice() or game.status() is not :working { result.is_empty() }
 
   circle = game.circle else return []
-  if game.is_on_thin_ice() { return [] }  // Any step would sink it.
-
   var rehearsal = copy game, steps = List<Direction>()
   while rehearsal.status() is :working and next_cut(rehearsal, circle) is some(trail) {
+    invariant if game.is_on_thin_ice() { steps.is_empty() and rehearsal == game }
+
     spec start = rehearsal.keeper
     for taken, direction in trail.steps {
       invariant is_as_firm(rehearsal.lake, game.lake)
-      invariant end_of_firm_walk(game.lake, game.keeper, steps) == rehearsal.keeper
-      invariant end_of_firm_walk(game.lake, start, trail.steps[..taken]) == rehearsal.keeper
+      invariant end_of_safe_walk(game.lake, game.keeper, steps, :sawing) == rehearsal.keeper
+      invariant end_of_safe_walk(game.lake, start, trail.steps[..taken], :sawing)
+        == rehearsal.keeper
 
-      proof walk_begins_firmly(game.lake, start, trail.steps, taken + 1)
+      proof walk_begins_safely(game.lake, start, trail.steps, :sawing, taken + 1)
       rehearsal.play(:walk(direction)) catch _ { panic("a trail only crosses safe ground") }
       steps.push(direction)
     }
@@ -37,7 +41,7 @@ pub fn around_rim(game: Game) -> List<Direction> {
 
 // The shortest safe trail to ice that's still to be sawn.
 fn next_cut(game: Game, circle: Disc) -> Trail? {
-  claim if result is some(trail) { trail.is_firm(game) }
+  claim if result is some(trail) { trail.is_safe(game, :cut(circle)) }
 
   shortest_trails(game, :cut(circle))
     .min_by(trail => clockwise_angle(circle, game.keeper, trail.end))
@@ -47,8 +51,6 @@ fn next_cut(game: Game, circle: Disc) -> Trail? {
 // Of winches that are as near, it goes to the topmost, and then the leftmost.
 pub fn to_winch(game: Game) -> List<Direction>? {
   claim if result is some(steps) { leads_to_haul(game, steps) }
-
-  if game.is_on_thin_ice() { return none }  // Any step would sink it.
 
   shortest_trails(game, :winch).min_by(trail => (trail.end.y, trail.end.x))?.steps
 }
@@ -69,6 +71,10 @@ fn Goal.is_at(self, lake: Lake, spot: Spot) -> Bool {
 // to reach a goal that she's standing on, she has to leave it and come back.
 fn shortest_trails(game: Game, goal: Goal) -> List<Trail> {
   claim every trail in result { trail.is_safe(game, goal) and trail.reaches(game, goal) }
+  claim if game.is_on_thin_ice() { result.is_empty() }
+
+  // Any step would sink the ice that she's on, so no trail is safe.
+  if game.is_on_thin_ice() { return [] }
 
   var seen = Set<Spot>(), trails: List<Trail> = [Trail { end: game.keeper, steps: [] }]
   while not trails.is_empty() {
@@ -108,38 +114,36 @@ pub spec fn is_firm(lake: Lake, spot: Spot) -> Bool {
   lake.at(spot) is not :thin | :cracked | :winch | :hole | :hut | :rock | :forest
 }
 
-// Where these steps lead, or none unless each of them lands on a firm spot.
-pub spec fn end_of_firm_walk(lake: Lake, start: Spot, steps: [Direction]) -> Spot? {
+// Where these steps lead, or none unless each of them is safe. To saw, she keeps to firm spots. To
+// haul, she may also step onto a winch, but goes no farther if it has a load.
+pub spec fn end_of_safe_walk(
+  lake: Lake,
+  start: Spot,
+  steps: [Direction],
+  purpose: Purpose,
+) -> Spot? {
   last = steps.last() else return start
-  previous = try end_of_firm_walk(lake, start, steps[..steps.size - 1])
+  previous = try end_of_safe_walk(lake, start, steps[..steps.size - 1], purpose)
   end = try previous.step(last)
-  if is_firm(lake, end) { end } else { none }
-}
+  is_safe = match purpose {
+    :sawing => is_firm(lake, end)
+    :hauling => (is_firm(lake, end) or lake.at(end) is :winch)
+      and not (steps.size > 1 and lake.has_loaded_winch_at(previous))
+  }
 
-spec fn Trail.is_firm(self, game: Game) -> Bool {
-  end_of_firm_walk(game.lake, game.keeper, @steps) == @end
-}
-
-// Where these steps lead, or none unless each of them lands on a firm spot or a winch, and none
-// goes on past a winch that has a load.
-pub spec fn end_of_way(lake: Lake, start: Spot, steps: [Direction]) -> Spot? {
-  last = steps.last() else return start
-  previous = try end_of_way(lake, start, steps[..steps.size - 1])
-  if steps.size > 1 and lake.has_loaded_winch_at(previous) { return none }
-
-  end = try previous.step(last)
-  if is_firm(lake, end) or lake.at(end) is :winch { end } else { none }
+  if is_safe { end } else { none }
 }
 
 // Whether the last of these steps, and no other, hauls in a load.
 pub spec fn leads_to_haul(game: Game, steps: [Direction]) -> Bool {
   steps.size > 0
-    and end_of_way(game.lake, game.keeper, steps) is some(winch)
+    and end_of_safe_walk(game.lake, game.keeper, steps, :hauling) is some(winch)
     and game.lake.has_loaded_winch_at(winch)
 }
 
 spec fn Trail.is_safe(self, game: Game, goal: Goal) -> Bool {
-  if goal is :winch { end_of_way(game.lake, game.keeper, @steps) == @end } else { @is_firm(game) }
+  purpose: Purpose = if goal is :winch { :hauling } else { :sawing }
+  end_of_safe_walk(game.lake, game.keeper, @steps, purpose) == @end
 }
 
 spec fn Trail.reaches(self, game: Game, goal: Goal) -> Bool {
@@ -150,17 +154,14 @@ spec fn is_as_firm(a: Lake, b: Lake) -> Bool {
   every spot: Spot { is_firm(a, spot) == is_firm(b, spot) }
 }
 
-pub proof fn walk_begins_firmly(lake: Lake, start: Spot, steps: [Direction], count: Int) {
-  require end_of_firm_walk(lake, start, steps) is not none, 0 <= count <= steps.size
-  claim end_of_firm_walk(lake, start, steps[..count]) is not none
-}
-
-pub proof fn way_begins_safely(lake: Lake, start: Spot, steps: [Direction], count: Int) {
-  require end_of_way(lake, start, steps) is not none, 0 <= count <= steps.size
-  claim end_of_way(lake, start, steps[..count]) is not none
-}
-
-pub proof fn firm_walk_is_a_way(lake: Lake, start: Spot, steps: [Direction]) {
-  require end_of_firm_walk(lake, start, steps) is not none
-  claim end_of_way(lake, start, steps) == end_of_firm_walk(lake, start, steps)
+// The first steps of a safe walk are a safe walk too.
+pub proof fn walk_begins_safely(
+  lake: Lake,
+  start: Spot,
+  steps: [Direction],
+  purpose: Purpose,
+  count: Int,
+) {
+  require end_of_safe_walk(lake, start, steps, purpose) is not none, 0 <= count <= steps.size
+  claim end_of_safe_walk(lake, start, steps[..count], purpose) is not none
 }

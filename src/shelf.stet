@@ -20,12 +20,25 @@ type Own {
   unconfirmed: List<u8>? = none,
 }
 
-pub type Shelf {
-  // This is none if this game must never write.
-  path: Path?,
-  hold: Hold? = none,
-  own: Own = Own {},
+fn Own.is_foreign(self, found: List<u8>?) -> Bool {
+  found is not none and found != @known and found != @unconfirmed
 }
+
+// Until the rename is confirmed, the logbook may hold either what was found or the new contents.
+fn Own.begin_rename(edit self, take found: List<u8>?, contents: [u8]) {
+  self = Own { known: found else @known, unconfirmed: contents }
+}
+
+fn Own.confirm_rename(edit self) { @known = @unconfirmed.take() }
+
+// Whether this game may write the logbook, and if not, why not. It's settled once the game is open.
+type Access =
+  | writable(Path)
+  | nowhere_to_save     // No setting gives a full path.
+  | second_game         // Another game held the folder when this one began.
+  | logbook_left_alone  // It couldn't be opened, or it's damaged and couldn't be set aside.
+
+pub type Shelf { access: Access, hold: Hold? = none, own: Own = Own {} }
 
 pub data NotSaved {}
 
@@ -45,25 +58,27 @@ fn is_full_path(variable: system.Setting?) -> Bool {
   variable is some(value) and value.starts_with("/")
 }
 
+pub fn Shelf.new(take path: Path?) -> Shelf {
+  Shelf { access: if path is some(folder) { :writable(folder) } else { :nowhere_to_save } }
+}
+
 // Returns the game that's in the logbook. After any trouble, it returns a fresh one.
 pub fn Shelf.open(edit self) -> App {
   claim Folder.save never called and with_uncommitted_file_in never called
 
-  path = @path else return App.new()
+  :writable(path) = copy @access else return App.new()
 
   // After any other failure, the first save tries again.
   @hold = hold_folder(path) catch e {
-    if e.reason is :busy { @path = none }
+    if e.reason is :busy { @access = :second_game }
     none
   }
 
   @read_game(path) catch _ {
-    @path = none
+    @access = :logbook_left_alone
     App.new()
   }
 }
-
-pub fn Shelf.new(take path: Path?) -> Shelf { Shelf { path } }
 
 fn hold_folder(path: Path) -> Hold {
   folder = Folder.open_or_create(path)
@@ -114,9 +129,9 @@ fn set_aside(folder: Folder, path: Path) {
 
 // Replaces the logbook, all at once and durably, or fails.
 pub fn Shelf.save(edit self, logbook: Logbook) {
-  claim never uses files except [files.read, hold_folder, Own.replace]
-  claim if old @path is none {
-    fails and Own.replace never called and hold_folder never called
+  claim never uses files except [files.read, hold_folder, write_logbook]
+  claim if old @access is not :writable(_) {
+    fails and write_logbook never called and hold_folder never called
   }
 
   // It replaces a logbook only if its latest look found this game's own.
@@ -125,38 +140,11 @@ pub fn Shelf.save(edit self, logbook: Logbook) {
       and (found is none or found == old @own.known or found == old @own.unconfirmed)
   }
 
-  path = @path else fail NotSaved {}
-  if not @holds(path) {
-    // The folder has been out of this game's hands, so another may have kept its logbook there.
-    hold = hold_folder(path)
-    if @own.is_foreign(read_logbook(path)) { fail NotSaved {} }
-    @hold = hold
-  }
+  :writable(path) = copy @access else fail NotSaved {}
+  if not @holds(path) { @take_hold(path) }
 
-  @own.replace(@hold else panic("it holds the folder"), path, logbook.encode())
-}
-
-fn Own.is_foreign(self, found: List<u8>?) -> Bool {
-  found is not none and found != @known and found != @unconfirmed
-}
-
-// This takes the steps of `Folder.save` one at a time, so that it can look at the logbook after the
-// slow one, and knows how far it got.
-fn Own.replace(edit self, hold: Hold, path: Path, contents: [u8]) {
-  with_uncommitted_file_in(hold.folder, logbook_name, SaveOptions { mode: 0o666 }, draft => {
-    :done = Disk.write_at(draft.file, 0, contents) else fail NotSaved {}
-    :done = Disk.sync_yielding(draft.file, whole: true) else fail NotSaved {}
-
-    found = read_logbook(path)
-    if @is_foreign(found) { fail NotSaved {} }
-
-    self = Own { known: found else @known, unconfirmed: contents }
-    draft.commit_unsynced()
-    @known = @unconfirmed.take()
-  })
-
-  // One failed sync through the held folder would fail all later ones, so this opens it anew.
-  io.sync(path)
+  hold = @hold else panic("it holds the folder")
+  write_logbook(hold.folder, path, logbook.encode(), edit @own)
 }
 
 // Whether the folder that it locked is still the one at this path.
@@ -165,4 +153,33 @@ fn Shelf.holds(self, path: Path) -> Bool {
     and hold.folder.stat() is some(held)
     and io.stat(path) is some(found)
     and held.is_same_file(found)
+}
+
+// Locks a folder that has been out of this game's hands, unless another game's logbook is in it.
+// `write_logbook` would spare that logbook too, but by then this game would be keeping the lock,
+// and so no later game could save while this one ran.
+fn Shelf.take_hold(edit self, path: Path) {
+  hold = hold_folder(path)
+  if @own.is_foreign(read_logbook(path)) { fail NotSaved {} }
+  @hold = hold
+}
+
+// This takes the steps of `Folder.save` one at a time, so that it can look at the logbook after the
+// slow one, and can tell `own` how far it got.
+fn write_logbook(folder: Folder, path: Path, contents: [u8], edit own: Own) {
+  with_uncommitted_file_in(folder, logbook_name, SaveOptions { mode: 0o666 }, draft => {
+    :done = Disk.write_at(draft.file, 0, contents) else fail NotSaved {}
+    :done = Disk.sync_yielding(draft.file, whole: true) else fail NotSaved {}
+
+    // A backup may have been put there at any time until now, lock or no lock.
+    found = read_logbook(path)
+    if own.is_foreign(found) { fail NotSaved {} }
+
+    own.begin_rename(found, contents)
+    draft.commit_unsynced()
+    own.confirm_rename()
+  })
+
+  // One failed sync through the held folder would fail all later ones, so this opens it anew.
+  io.sync(path)
 }

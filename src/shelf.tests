@@ -168,6 +168,14 @@ test "a game that lost its folder doesn't replace the logbook of one that came a
   expect play_and_quit(">>>") and not first.play(">") and Sitting.new().column() == 7
 }
 
+test "a game that lost its folder doesn't keep later games from saving there" {
+  var first = Sitting.new()
+  expect first.play(">")
+  io.remove_tree("state")
+  expect play_and_quit(">>>") and not first.play(">")
+  expect play_and_quit("^") and not first.play(">")
+}
+
 // What can happen to the logbook while a game is running.
 type Event =
   | play

@@ -61,106 +61,27 @@ pub fn Game.is_on_thin_ice(self) -> Bool { @lake.at(@keeper) is :thin | :cracked
 
 // Makes the move, or fails with a Refusal.
 pub fn Game.play(edit self, move: Move) {
+  // The rules: when each kind of move is allowed, and all that it does.
+  claim succeeds == ((old self).status() is :working and is_legal(old self, move))
   claim if fails { self == old self }
-  claim if (old self).status() is not :working { fails }
+  claim if succeeds and move is :walk(direction) { is_step(old self, self, direction) }
+  claim if succeeds and move is :plant(radius) { is_planting(old self, self, radius) }
+  claim if succeeds and move is :turn(spin) { is_turning(old self, self, spin) }
+
+  // The harms, which are worded without those rules. No move of any kind makes, moves or removes
+  // land, puts off the thaw, or brings a load back from shore.
+  claim every spot: Spot { @lake.land_at(spot) == (old @lake).land_at(spot) }
+  claim @last_day == old @last_day
   claim @huts.total == old @huts.total and @boats.total == old @boats.total
-
-  // Nothing can be pushed. Unless a disc turns, a load stays where it is, or goes up a winch.
-  claim if move is not :turn(_) {
-    every spot: Spot {
-      if (old @lake).at(spot) is :hut | :boat and (old @lake).hook_of(@keeper) != spot {
-        @lake.at(spot) == (old @lake).at(spot)
-      }
-    }
-  }
-
-  // Unless a disc turns, no load appears where there wasn't one. None ever comes back from shore.
-  claim if move is not :turn(_) {
-    every spot: Spot {
-      if @lake.at(spot) is :hut | :boat { (old @lake).at(spot) == @lake.at(spot) }
-    }
-  }
-
   claim @huts.ashore >= old @huts.ashore and @boats.ashore >= old @boats.ashore
 
-  // A load goes ashore exactly when she steps onto the winch whose hook it's on.
-  claim if succeeds and move is :walk(_) and (old @lake).hook_of(@keeper) is some(hook) {
-    @lake.at(hook) is not :hut | :boat
-      and @huts.ashore == old @huts.ashore + (if (old @lake).at(hook) is :hut { 1 } else { 0 })
-      and @boats.ashore == old @boats.ashore + (if (old @lake).at(hook) is :boat { 1 } else { 0 })
-  } else {
-    @huts == old @huts and @boats == old @boats
-  }
-
-  // No move of any kind makes, moves or removes land.
-  claim every spot: Spot { @lake.land_at(spot) == (old @lake).land_at(spot) }
-
-  // Unless a disc turns, a hole stays open, and thin ice stays whole until she steps on it.
-  claim if move is not :turn(_) {
-    every spot: Spot {
-      if (old @lake).at(spot) is :hole | :thin and spot != @keeper {
-        @lake.at(spot) == (old @lake).at(spot)
-      }
-    }
-  }
+  // A turn creates and destroys nothing, and nothing else shifts a load, a hole or thin ice.
+  claim if move is :turn(_) { is_permutation(@lake.cells, old @lake.cells) }
+  claim if move is not :turn(_) { pushes_nothing(old self, self) }
+  claim if move is not :turn(_) { keeps_holes_and_thin_ice(old self, self) }
 
   // Thin ice bears her once: it's never whole under her, and she never leaves it merely cracked.
   claim if is_cracked_only_underfoot(old self) { is_cracked_only_underfoot(self) }
-
-  // Ice is only ever sawn under her feet, and no cut outlasts its stake.
-  claim if move is :walk(_) {
-    every spot: Spot {
-      if @lake.at(spot) is :sawn { spot == @keeper or (old @lake).at(spot) is :sawn }
-    }
-  }
-
-  claim if succeeds and move is :plant(_) {
-    every spot: Spot { @lake.at(spot) is not :sawn }
-  }
-
-  // She can step onto the next cell exactly when it's one that bears her, and goes no farther.
-  claim if move is :walk(direction) and (old self).status() is :working {
-    succeeds
-      == ((old @keeper).step(direction) is some(next)
-        and (old @lake).at(next) is not :hole | :rock | :hut | :forest)
-  }
-
-  claim if succeeds and move is :walk(direction) {
-    grid.lies(@keeper, 1, direction, from: old @keeper)
-  }
-
-  // A step changes only the cell that she leaves, the one that she reaches, and a winch's hook.
-  claim if succeeds and move is :walk(_) {
-    every spot: Spot { @lake.at(spot) == cell_after_step(old self, @keeper, spot) }
-  }
-
-  // The stake goes into firm ice and nothing else.
-  claim if move is :plant(_) and (old self).status() is :working {
-    succeeds == ((old @lake).at(old @keeper) is :ice | :sawn)
-  }
-
-  claim if succeeds and move is :plant(radius) { is_planting(old self, self, radius) }
-
-  // She turns a disc exactly when it's free and she's on it, and it takes her along.
-  claim if move is :turn(_) and (old self).status() is :working {
-    succeeds
-      == (old @circle is some(disc)
-        and lake.is_free(old @lake, disc)
-        and disc.contains(old @keeper))
-  }
-
-  claim if succeeds and move is :turn(spin) and @circle is some(disc) {
-    @keeper == disc.carry(old @keeper, spin)
-      and every spot: Spot { @lake.at(disc.carry(spot, spin)) == (old @lake).at(spot) }
-  }
-
-  claim if move is :turn(_) { is_permutation(@lake.cells, old @lake.cells) }
-
-  // A day passes only when the stake is planted after a turn, and nothing puts off the thaw.
-  claim @last_day == old @last_day
-  claim if move is not :plant(_) { @day == old @day and @circle == old @circle }
-  claim if move is :walk(_) { @has_turned_today == old @has_turned_today }
-  claim if succeeds and move is :turn(_) { @has_turned_today }
 
   if @status() is not :working { fail Refusal.over }
 
@@ -192,53 +113,6 @@ fn Game.after(self, move: Move) -> Game? {
   var trial = copy self
   trial.play(move) catch _ { return none }
   trial
-}
-
-// Where these moves lead, or none if one of them is refused.
-pub spec fn Game.after_all(self, moves: [Move]) -> Game? {
-  last = moves.last() else return self
-  (try @after_all(moves[..moves.size - 1])).after(last)
-}
-
-// Whether there's a cell to step onto, ice to plant the stake in, or a free disc under her.
-pub spec fn Game.has_way_on(self) -> Bool {
-  can_step = any direction: Direction {
-    @keeper.step(direction) is some(next) and @lake.at(next) is not :hole | :rock | :hut | :forest
-  }
-
-  can_step
-    or @lake.at(@keeper) is :ice | :sawn
-    or (@circle is some(disc) and lake.is_free(@lake, disc) and disc.contains(@keeper))
-}
-
-spec fn is_cracked_only_underfoot(game: Game) -> Bool {
-  game.lake.at(game.keeper) is not :thin and every spot: Spot {
-    if game.lake.at(spot) is :cracked { spot == game.keeper }
-  }
-}
-
-// What's at `spot` once she has stepped onto `reached`.
-spec fn cell_after_step(before: Game, reached: Spot, spot: Spot) -> Cell {
-  match before.lake.at(spot) {
-    :cracked if spot == before.keeper => :hole
-    :thin if spot == reached => :cracked
-    :ice if spot == reached and before.circle is some(circle) and circle.has_on_rim(spot) => :sawn
-    :hut if before.lake.hook_of(reached) == spot => :ice
-    :boat if before.lake.hook_of(reached) == spot => :hole
-    else => before.lake.at(spot)
-  }
-}
-
-// All that planting does: the circle is drawn round her, the old cut refreezes, and a night passes
-// if the last disc has turned.
-spec fn is_planting(before: Game, after: Game, radius: Radius) -> Bool {
-  after.keeper == before.keeper
-    and after.circle == Disc { center: before.keeper, radius }
-    and after.day == before.day + (if before.has_turned_today { 1 } else { 0 })
-    and not after.has_turned_today
-    and every spot: Spot {
-      after.lake.at(spot) == if before.lake.at(spot) is :sawn { :ice } else { before.lake.at(spot) }
-    }
 }
 
 // She saws each cell of the rim that she steps on. Thin ice cracks, and sinks when she leaves it.
@@ -294,4 +168,120 @@ fn Game.turn(edit self, spin: Spin) {
 
   @keeper = circle.carry(@keeper, spin)
   @has_turned_today = true
+}
+
+// The rest of this file is what the claims mean.
+
+// She can step onto a cell that bears her, plant the stake in firm ice, and turn a free disc that
+// she's on.
+spec fn is_legal(game: Game, move: Move) -> Bool {
+  match move {
+    :walk(direction) => game.keeper.step(direction) is some(next)
+      and game.lake.at(next) is not :hole | :rock | :hut | :forest
+    :plant(_) => game.lake.at(game.keeper) is :ice | :sawn
+    :turn(_) =>
+      game.circle is some(disc) and lake.is_free(game.lake, disc) and disc.contains(game.keeper)
+  }
+}
+
+// All that a step does: she goes one cell, and changes only the cell that she leaves, the one that
+// she reaches, and a winch's hook. A load that was on that hook goes ashore.
+spec fn is_step(before: Game, after: Game, direction: Direction) -> Bool {
+  hauled: Cell? = if before.lake.hook_of(after.keeper) is some(hook) {
+    before.lake.at(hook)
+  } else {
+    none
+  }
+
+  grid.lies(after.keeper, 1, direction, from: before.keeper)
+    and after.circle == before.circle
+    and after.day == before.day
+    and after.has_turned_today == before.has_turned_today
+    and after.huts.ashore == before.huts.ashore + (if hauled is some(:hut) { 1 } else { 0 })
+    and after.boats.ashore == before.boats.ashore + (if hauled is some(:boat) { 1 } else { 0 })
+    and every spot: Spot {
+      after.lake.at(spot) == cell_after_step(before, after.keeper, spot)
+    }
+}
+
+// What's at `spot` once she has stepped onto `reached`.
+spec fn cell_after_step(before: Game, reached: Spot, spot: Spot) -> Cell {
+  match before.lake.at(spot) {
+    :cracked if spot == before.keeper => :hole
+    :thin if spot == reached => :cracked
+    :ice if spot == reached and before.circle is some(circle) and circle.has_on_rim(spot) => :sawn
+    :hut if before.lake.hook_of(reached) == spot => :ice
+    :boat if before.lake.hook_of(reached) == spot => :hole
+    else => before.lake.at(spot)
+  }
+}
+
+// All that planting does: the circle is drawn round her, the old cut refreezes, and a night passes
+// if the last disc has turned.
+spec fn is_planting(before: Game, after: Game, radius: Radius) -> Bool {
+  after.keeper == before.keeper
+    and after.circle == Disc { center: before.keeper, radius }
+    and after.day == before.day + (if before.has_turned_today { 1 } else { 0 })
+    and not after.has_turned_today
+    and after.huts == before.huts
+    and after.boats == before.boats
+    and every spot: Spot {
+      after.lake.at(spot) == if before.lake.at(spot) is :sawn { :ice } else { before.lake.at(spot) }
+    }
+}
+
+// All that a turn does: it carries her and every cell of the disc round, and uses up the day.
+spec fn is_turning(before: Game, after: Game, spin: Spin) -> Bool {
+  disc = before.circle else return false
+  disc.is_on_map()
+    and after.keeper == disc.carry(before.keeper, spin)
+    and after.circle == before.circle
+    and after.day == before.day
+    and after.has_turned_today
+    and after.huts == before.huts
+    and after.boats == before.boats
+    and every spot: Spot {
+      after.lake.at(disc.carry(spot, spin)) == before.lake.at(spot)
+    }
+}
+
+// Each load stays where it is, or goes up the winch that she's on, and none appears anywhere else.
+spec fn pushes_nothing(before: Game, after: Game) -> Bool {
+  every spot: Spot {
+    (was, now) = (before.lake.at(spot), after.lake.at(spot))
+    (if was is :hut | :boat and before.lake.hook_of(after.keeper) != spot { now == was })
+      and (if now is :hut | :boat { was == now })
+  }
+}
+
+// A hole stays open, and thin ice stays whole until she steps on it.
+spec fn keeps_holes_and_thin_ice(before: Game, after: Game) -> Bool {
+  every spot: Spot {
+    if before.lake.at(spot) is :hole | :thin and spot != after.keeper {
+      after.lake.at(spot) == before.lake.at(spot)
+    }
+  }
+}
+
+spec fn is_cracked_only_underfoot(game: Game) -> Bool {
+  game.lake.at(game.keeper) is not :thin and every spot: Spot {
+    if game.lake.at(spot) is :cracked { spot == game.keeper }
+  }
+}
+
+// Where these moves lead, or none if one of them is refused.
+pub spec fn Game.after_all(self, moves: [Move]) -> Game? {
+  last = moves.last() else return self
+  (try @after_all(moves[..moves.size - 1])).after(last)
+}
+
+// Whether there's a cell to step onto, ice to plant the stake in, or a free disc under her.
+pub spec fn Game.has_way_on(self) -> Bool {
+  can_step = any direction: Direction {
+    @keeper.step(direction) is some(next) and @lake.at(next) is not :hole | :rock | :hut | :forest
+  }
+
+  can_step
+    or @lake.at(@keeper) is :ice | :sawn
+    or (@circle is some(disc) and lake.is_free(@lake, disc) and disc.contains(@keeper))
 }

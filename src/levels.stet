@@ -164,7 +164,7 @@ pub const all: List<Level> = [
   },
   Level {
     name: "The Lead",
-    tip: "There's no way round. Swing the ice itself out over the water, and ride it " + "across.",
+    tip: "There's no way round. Swing the ice itself out over the water, and ride it across.",
     start: Spot { x: 0, y: 4 },
     drawing: """
       ##,,,,,,####,,,,,,##

@@ -15,7 +15,7 @@ None.
 9. Nothing that she does on one lake changes another, and no best score gets worse.
 10. Whatever has happened to the logbook, the game never opens on a position that the rules couldn't reach.
 11. A save never replaces a logbook that this game didn't open or write, unless it lands in the very instant of that save.
-12. Where the game is started from never changes which logbook it uses.
+12. Where the game is started from never changes which logbook it uses, though README.md gives one setup in which it can fail to open it.
 13. On a disk that works, however she ends or suspends the game, short of a kill or a power cut, all her play is saved, within the limits of a minute that README.md gives.
 
 ## Other rules that a player would notice
@@ -32,7 +32,7 @@ None.
 - With no way that keeps off thin ice, it's refused with "She can't get to the winch." On thin ice it asks her to step off, as the advice that counts the rim does, but with no stake and no load on a hook, it asks for the stake first. After the thaw it does nothing.
 
 ### Undo and the lakes
-- A stroll is the steps in a row that one undo takes back. Steps begin a new one after an undo, and when she comes back from another lake or reopens the game. Picking the lake that she's on from the list isn't leaving it.
+- Steps begin a new stroll after an undo, and when she reopens the game. Picking the lake that she's on from the list isn't leaving it, so it ends no stroll.
 - Every lake is open from the start. The list gives each one's state as "won", "thawed" or "day N", or as nothing if it stands as at its start, even with something to undo. A lake is cleared once it has a best score. The mark starts on the present lake and wraps round, and any key that doesn't move it or pick its lake only goes back.
 
 ### The advice and the keys
@@ -48,4 +48,4 @@ None.
 - The game touches nothing outside the logbook's folder, except to create it. A save makes the folder or the logbook again if it's missing, but quitting doesn't remake one that was removed after the last save.
 - A logbook is this game's own if it has the very bytes that the game last opened or wrote, even in a save that then failed. Any other, sound or damaged, fails each save and is left as it is, even if it's an earlier one of this game's.
 - A damaged logbook, such as one whose end is missing, is kept unchanged under a new name that replaces nothing. Once it has that name, the advice says so until the first key, and saves are tried as usual, even if the disk then fails.
-- A game never writes the logbook or sets it aside, and shows "Not saved" throughout, if another was running when it began, or if the logbook can't be opened, is a symbolic link, or is damaged and can't be set aside. In the first case it opens from the logbook, and in the others she plays afresh.
+- A game never writes the logbook or sets it aside, and shows "Not saved" throughout, if another was running when it began, or if the logbook can't be opened, or is damaged and can't be set aside. In the first case it opens from the logbook, and in the others she plays afresh.

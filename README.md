@@ -1,39 +1,66 @@
 # Circles in the Lake
 
-A puzzle game for the terminal. The lake keeper has to bring heavy fishing huts ashore before the thaw, and none of them can be pushed. So she plants a stake, walks a circle around it with her saw, and turns the freed disc with everything on it. The cut refreezes overnight, and tomorrow's circle can overlap today's. There are eleven lakes, with rocks, open water, thin ice and boats.
+Circles in the Lake is a puzzle game for the terminal. You play a lake keeper who has to bring heavy fishing huts ashore before the thaw, and none of them can be pushed. So she plants a stake, walks a circle around it with her saw, and turns the freed disc with everything on it. The cut refreezes overnight, so tomorrow's circle can overlap today's and carry a hut farther. There are eleven lakes.
+
+## Building it
+The game is written in Stet, so you need `stet` on your PATH. From this folder, build it and then start it:
 
     stet build
     tmp/main
 
-It needs a UTF-8 terminal of at least 80 by 24, and looks best with 256 colors or more.
+It needs a UTF-8 terminal of at least 80 columns by 24 rows, and looks best with 256 colors or more.
+
+## Your first lake
+A new game opens on a lake called First Cut, with the keeper on its western shore. To the east are a hut, a green hook, and the winch that the hook belongs to. The job is to get the hut onto the hook, and then haul it in.
+
+1. Press ↑ once, → eight times and ↓ once. She walks round the hut, and stands between it and the hook:
+
+       ▟██▙ () ┏  ┓    ╔()╗
+       ▐▛▜▌/▛▜\┗  ┛⠉⠉⠉⠉╩══╩
+
+2. Press `2` to plant the stake, with a rope two cells long. A dotted circle appears around her, and the advice under the lake says "12 cells of the rim left to saw."
+3. Press Space. She walks the rim with her saw, and the advice says "The disc is free."
+4. Press `x` twice. Each press gives the disc a quarter turn, so the hut swings round to the other side of the stake. The advice says "It's on the hook."
+5. Press Space again. She walks to the winch and hauls the hut in. The advice says "All ashore in 1 day.", and "★ best 1" appears at the top.
+
+Then press `n` for the next lake. If you go wrong, `u` undoes the mistake, and `w` shows a solution.
+
+## How to play
+A lake is won when every hut and boat is ashore. A disc turns only when its whole rim is cut and it holds no rock or shore. Open water needs no sawing, and she can't walk on it, but she can cross a boat, which floats in its own hole. Thin ice bears her once, and becomes a hole when she steps off.
+
+A day passes when she plants the stake after turning a disc. Each lake has a par, which is a number of days, and lasts three days longer than that. The game says when she's stranded with no move at all, but not when a lake can no longer be won.
 
 | Key | What it does |
 |-|-|
-| arrows, or `h` `j` `k` `l` | Walk. She saws each cell of the rim that she steps on |
-| `1` `2` `3` | Plant the stake where she stands, with a rope of that length |
-| Space | Saw all of the rim that she can reach on firm ice. If there's none, and a load is on a hook, walk to its winch and haul it in. She keeps off thin ice, so if she's on it, step off first |
-| `z` `x` | Give the disc under her a quarter turn, counterclockwise or clockwise |
-| `u` `r` | Undo, or restart the lake. Backspace undoes too. Each lake has its own undo history |
-| `n` `p` | Go to the next lake, or the previous one. Each waits as she left it |
-| `m` | List the lakes, with their scores. Up and down, or `k` and `j`, move the mark, and Enter or Space goes to its lake |
-| `w` | Watch a solution |
-| `?` `q` | Help, or quit |
-
-Carry each hut and boat onto a green hook, and then walk onto its winch to haul it in, or let Space take her there. To win the first lake, type `kllllllllj2`, then Space, then `xx`, and Space again.
-
-The game says when she's stranded with no move at all, but not when a lake can no longer be won.
+| arrows, or `h` `j` `k` `l` | She walks, and saws each cell of the rim that she steps on. Stepping onto a winch hauls in whatever is on its hook. |
+| `1` `2` `3` | She plants the stake where she stands, with a rope of that length. |
+| Space | She saws the rim that she can reach on firm ice. If there's none, and a hut or a boat is on a hook, she takes the shortest safe way to its winch and hauls it in. She keeps off thin ice, so if she's on it, step off first. |
+| `z` `x` | These give the disc under her a quarter turn, counterclockwise or clockwise. |
+| `u` or Backspace | This undoes. Each lake has its own undo history. |
+| `r` | This restarts the lake. |
+| `n` `p` | These go to the next lake, or the previous one. Each waits as she left it. |
+| `m` | This lists the lakes, with their scores. Up and down, or `k` and `j`, move the mark, and Enter or Space goes to its lake. |
+| `w` | This shows a solution. |
+| `?` | This shows the help. |
+| `q` | This quits. |
 
 ## The logbook
 The game saves itself as she plays, and opens where she stopped. Its logbook is the file `circles/logbook` under XDG_STATE_HOME, or if that's unset, `.local/state/circles/logbook` under HOME. Either one counts as unset unless it begins with `/`, and nothing in it is expanded, not even `~`. To start afresh, quit the game and delete that file. A damaged logbook is kept beside it, as `logbook.damaged-1` and so on.
 
 A backup that's put in the logbook's place during play is left as it is. That game's saves fail while it's there, and the next game opens from it. But a copy that lands in the very instant of a save, between the game's last look at the logbook and replacing it, can go unnoticed, so it's safest to quit first.
 
-Ctrl-Z suspends the game once all her play is saved, or that save has failed. It waits a minute at most, and then suspends anyway. After a request to terminate, or once its terminal is closed, the game has a minute for its last save, and ends as soon as that's over. On a disk that's slower still, the last of her play can be lost.
+Ctrl-Z suspends the game once all her play is saved, or that save has failed. It waits a minute at most, and then suspends anyway. After a request to terminate, or once its terminal is closed, the game has a minute for its last save, and doesn't wait for the disk once that save is over. On a disk that's slower still, the last of her play can be lost.
 
 "Not saved" in the corner of the screen means that there's nowhere to save, that the last save failed, that the logbook couldn't be opened, or that another game was already running when this one began. Play goes on regardless.
 
+## Known limits
+- The logbook can't be a symbolic link. The game leaves one alone, and opens afresh with "Not saved".
+- From a winch, Space may leave some rim that she could reach. It goes to the nearest, and won't cross the winch again for the rest.
+- After a request to terminate, a terminal that has stopped taking output keeps the game from ending for about a minute, though her play is saved.
+- If a relative XDG_STATE_HOME names a `circles` folder that holds HOME, and the logbook's folder is a link, the game can open afresh with "Not saved". The logbook is unharmed.
+
 ## What's proved
-These hold for any lake, and not just the eleven. A move is a step, a planting or a turn, and a load is a hut or a boat. The game is on until the lake is won or thaws.
+`stet prove` checks that the following hold for any lake, and not just the eleven. A move is a step, a planting or a turn, and a load is a hut or a boat. The game is on until the lake is won or thaws.
 
 The proofs stop short of the keyboard, the screen and the disk. That a key makes the right move, and that the screen shows the right picture and advice, is only tested.
 
@@ -60,10 +87,10 @@ The proofs stop short of the keyboard, the screen and the disk. That a key makes
 That Space finds the rim, or a way to the winch, is only tested.
 
 **Undo, scores and changing lakes**
-- One undo takes back the last move, press of Space or restart that changed the lake, and earlier ones can still be undone. A run of steps is taken back together, but only if none of them touched thin ice or hauled anything in.
+- One undo takes back the last move, press of Space or restart that changed the lake, and earlier ones can still be undone. Steps in a row, which the code calls a stroll, are taken back together, but only if none of them touched thin ice or hauled anything in.
 - A win makes its day that lake's best score, unless there's a better one. Nothing else that she does changes a best score.
 - Nothing that she does on one lake changes another, and undo never leaves the lake.
-- Going to another lake ends a run of steps, and leaves each lake exactly as it was, with its undo history. Watching a solution, or opening the help or the list, changes no lake.
+- Going to another lake leaves each lake exactly as it was, with its undo history, and her next step there begins a new stroll. Watching a solution, or opening the help or the list, changes no lake.
 
 **The advice, and the thaw**
 - In play, the advice says that she's stranded exactly when the game is on and every move would be refused. Then it says nothing else.
@@ -79,13 +106,15 @@ That Space finds the rim, or a way to the winch, is only tested.
 It isn't proved that she gets her game back. That the logbook has the moves that she made, reaches the disk and opens again, with the same things to undo, is only tested.
 
 ## What's only tested
-- That every lake can be won in its par, which the tests play through the built program too, and that it starts with its ice whole and three days to spare. Reading a lake from its drawing is only tested too.
-- That Space comes to an end, saws all of the rim that she can reach, and goes clockwise. The proofs would allow a Space that did nothing, so it's compared with a slow search on random lakes.
-- That with nothing to saw, Space finds a way to a winch whenever there's a safe one, takes the shortest, and picks the right one of two winches. That's compared with a slow search too.
-- Which command a key gives, that a command makes the move that it names, and which lake `n` or `p` brings up, and that a restart or a first visit finds a lake at its start. Undo is also compared with a plain model on all eleven lakes.
-- That she comes back to what she left. Random play is saved and reopened, and compared with the original, old cuts and undo history included.
-- All that happens on the disk: quitting, Ctrl-Z, signals, kills, power cuts, a full or failing disk, a damaged logbook, a backup that's put back and several games at once are tested on a simulated machine, and so is where the logbook is kept. The built program is reopened after its terminal is closed, and timed with 10,000 things to undo.
-- The list of lakes, the star, the reason that's given for a refusal, the rest of the advice, and all that's drawn. The last day's warning is tested in random play on all eleven lakes. Pictures of random lakes test that at rest she's never shown in open water, and that nothing is drawn in its background's color, even with only 16 colors.
+`stet test --scripts` runs the tests. They check these things, which no proof covers.
+
+- Every lake is read rightly from its drawing, starts with its ice whole and three days to spare, and can be won in its par. The tests play each solution through the built program too.
+- Space comes to an end, goes clockwise, and leaves no rim that she could still reach from where it stops. The proofs would allow a Space that did nothing, so it's compared with a slow search on random lakes.
+- With nothing to saw, Space finds a way to a winch whenever there's a safe one, takes the shortest, and picks the right one of two winches. That's compared with a slow search too.
+- Each key gives the right command, a command makes the move that it names, `n` and `p` bring up the right lake, and a restart or a first visit finds a lake at its start. Undo is also compared with a plain model on all eleven lakes.
+- She comes back to what she left. Random play is saved and reopened, and compared with the original, old cuts and undo history included. A logbook from an earlier version still opens, and the same keys still write its bytes.
+- The logbook is kept in the right place, and is handled as described above. A simulated machine tries quitting, Ctrl-Z, signals, kills, power cuts, a full or failing disk, a damaged logbook, a backup that's put back and several games at once. The built program is reopened after its terminal is closed, and timed with 10,000 things to undo.
+- The screen shows the right picture, list of lakes, star, reason for a refusal and other advice. The last day's warning is tested in random play on all eleven lakes. Pictures of random lakes test that at rest she's never shown in open water, and that nothing is drawn in its background's color, even with only 16 colors.
 
 The proofs are about calls that return, so they don't rule out a panic. It's checked at run time that a lake's drawing is valid, that she starts on a cell that bears her, and that each move of a solution that's shown is legal.
 
@@ -94,8 +123,21 @@ The proofs are about calls that return, so they don't rule out a panic. It's che
 |-|-|
 | grid, lake, game | The rules and their claims: geometry, turning, and the keeper's moves |
 | levels | The lakes and their solutions |
-| route | What Space does, and the way round a rim or to a winch |
-| position, history, app, film | Scars on the ice, replaying a lake, commands and undo, and animation |
+| errand, route | What Space does, and the way round a rim or to a winch |
+| position, film | A game with its old cuts, and animation |
+| history | One lake with its undo, and replaying it from the logbook |
+| app | The commands, the best scores, and which lake and page are showing |
 | logbook, shelf, autosave | What's saved, the folder that it's kept in, and the task that saves it |
 | canvas, picture | Drawing the lake |
 | view, advice, help, lake_list, main | The keys, the text around the lake, the other pages, and the terminal |
+
+A module's own tests are beside it, in a .tests file. The rest are sorted by subject.
+
+| Where | What it has |
+|-|-|
+| src/screen_tests/ | Tests that type keys and read the screen |
+| src/saving_tests/ | Tests that run whole games on a simulated machine |
+| src/helpers.tests, src/screens.tests | Helpers that make small lakes, and read what's drawn |
+| test/ | Scripts that run the built program, and in notation.stet, how all the tests write moves and keys |
+
+NOTES.md lists the rules that must always hold, and the smaller ones that this page leaves out.

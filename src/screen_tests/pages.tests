@@ -9,6 +9,18 @@ test "the first screen names the lake, and says what to do" {
     .contains(each("1/11 First Cut", "Huts 0/1", "Day 1 of 4", "onto the winch.", "q quit"))
 }
 
+test "the README's first lake plays as it says" {
+  (up, right, down) = ("\x1b[A", "\x1b[C", "\x1b[B")
+  var player = Player.new()
+  between = player.play("{up}{right.repeat(8)}{down}")
+  expect between.contains("▟██▙ () ┏  ┓    ╔()╗") and between.contains("▐▛▜▌/▛▜\\┗  ┛⠉⠉⠉⠉╩══╩")
+  expect player.play("2").contains("12 cells of the rim left to saw.")
+  expect player.play("_").contains("The disc is free.")
+  expect player.play("xx").contains("It's on the hook.")
+  won = player.play("_")
+  expect won.contains("All ashore in 1 day.") and won.contains("★ best 1")
+}
+
 test "huts and boats are counted apart" { expect screen_after("p").contains("Huts 0/2  Boats 0/1") }
 
 test "the arrows walk as h, j, k and l do" {

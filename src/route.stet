@@ -82,6 +82,9 @@ fn shortest_trails(game: Game, goal: Goal) -> List<Trail> {
 
     var longer = List<Trail>()
     for trail in trails {
+      // The proof is much quicker when it's told this.
+      invariant every further in longer { further.is_safe(game, goal) and further.steps.size > 0 }
+
       for direction in Direction.all {
         end = trail.end.step(direction) else continue
         if goal.is_safe(game.lake, end) and not seen.has(end) {
